@@ -1,0 +1,30 @@
+# Notes
+
+## Open questions about the spec
+- **Where does the mud that fills the chambers come from, if mud is conserved?** Here each hill has
+  a finite deep reservoir that feeds its chambers, and sinkholes drain back into it. It counts as
+  underground mud. It has no vents, so it never erupts.
+- **What if a full chamber's easiest open vent hasn't bubbled yet,** as when she caps the bubbling
+  one at the last moment? Here the warning wins: that vent bubbles for a turn, and then erupts. A
+  vent keeps bubbling until its chamber empties, even when it's covered, so hopping on and off it
+  can't put an eruption off for ever.
+- **What if every vent of a full chamber is covered?** Here it holds its mud, and takes no more.
+  Nothing blows a stone off.
+
+## Rules that must always hold
+1. A full chamber erupts through its least resistant open vent, and through no other.
+2. No mud is ever made or lost. It moves in whole units between the underground and the surface.
+3. No vent erupts without having bubbled for at least a turn.
+4. The plumbing never changes during a game.
+5. Mud only flows downhill, and never lands on the geologist or on a stone.
+6. Her notes never link two vents that aren't connected.
+7. Every hill can be won, and none by just waiting.
+
+## Other rules that a player would notice
+- In a turn she acts first, then mud dries, and then each chamber either erupts or fills.
+- A move that's refused takes no turn.
+- Chambers take their turns in a fixed order, which decides who gets the last of the deep mud.
+- Of two open vents with the same resistance, the one that its chamber lists first erupts.
+- Mud leaves a vent one unit at a time. Each rolls to the lowest neighboring tile until none is
+  lower. Ties go north, east, south and then west. No mud leaves by the edge of the map.
+- Mud that settles on a vent raises it, and doesn't block it.
