@@ -10,7 +10,7 @@ pub type RockLevel = Int where sinkhole_level <= it <= 9
 pub type Surface = sinkhole | water | rock | wet_mud | dry_mud
 
 // Each unit of mud raises a tile by one level.
-pub data Tile { rock: RockLevel, mud: Size = 0, wet_turns: Size = 0, has_stone: Bool = false }
+pub data Tile { rock: RockLevel, mud: Size = 0, wet_turns: Size = 0 }
 
 pub fn Tile.height(self) -> Int { @rock + @mud }
 
@@ -31,36 +31,33 @@ pub fn Ground.at(self, spot: Spot) -> Tile { @tiles[spot.index()] }
 
 pub spec fn Ground.mud(self) -> Int { @tiles.sum(tile => tile.mud) }
 
-// Where mud rolls next: the lowest neighbor that's lower, going around stones and the geologist.
-fn Ground.downhill(self, from: Spot, geologist: Spot) -> Spot? {
-  claim if result is some(to) { @can_flow(from, to, geologist) }
+// Where mud rolls next: the lowest neighbor that's lower and isn't covered.
+fn Ground.downhill(self, from: Spot, covered: [Spot]) -> Spot? {
+  claim if result is some(to) { @can_flow(from, to, covered) }
 
   var lowest: Spot? = none
   for direction in Direction.all {
     next = from.toward(direction) else continue
-    if next == geologist or @at(next).has_stone { continue }
+    if covered.has(next) { continue }
     if @at(next).height() < @at(lowest else from).height() { lowest = next }
   }
 
   lowest
 }
 
-spec fn Ground.can_flow(self, from: Spot, to: Spot, geologist: Spot) -> Bool {
-  are_neighbors(from, to)
-    and @at(to).height() < @at(from).height()
-    and to != geologist
-    and not @at(to).has_stone
+spec fn Ground.can_flow(self, from: Spot, to: Spot, covered: [Spot]) -> Bool {
+  are_neighbors(from, to) and @at(to).height() < @at(from).height() and not covered.has(to)
 }
 
 // The way that one unit of mud goes. It rolls over the spots in `passed`, and stops at `end`.
 pub data Flow { passed: List<Spot>, end: Spot }
 
-pub fn Ground.flow_from(self, vent: Spot, geologist: Spot) -> Flow {
+pub fn Ground.flow_from(self, vent: Spot, covered: [Spot]) -> Flow {
   claim @at(result.end).height() <= @at(vent).height()
-  claim result.end == vent or (result.end != geologist and not @at(result.end).has_stone)
+  claim result.end == vent or not covered.has(result.end)
 
   var passed = List<Spot>(), end = vent
-  while @downhill(end, geologist) is some(next) {
+  while @downhill(end, covered) is some(next) {
     passed.push(end)
     end = next
   }
@@ -68,19 +65,49 @@ pub fn Ground.flow_from(self, vent: Spot, geologist: Spot) -> Flow {
   Flow { passed, end }
 }
 
-// Leaves a unit of wet mud on a spot. Returns false if a sinkhole swallowed it instead.
-pub fn Ground.settle(edit self, spot: Spot) -> Bool {
-  claim @mud() == (old self).mud() + if result { 1 } else { 0 }
+// Lets mud out of a vent, a unit at a time. What falls into a sinkhole goes back to `deep_mud`.
+pub fn Ground.pour(
+  edit self,
+  vent: Spot,
+  units: Size,
+  covered: [Spot],
+  edit deep_mud: Size,
+) -> List<Flow> {
+  require not covered.has(vent)
+  claim @mud() + deep_mud == (old self).mud() + old deep_mud + units
+  claim @spares(old self, covered)
 
-  edit tile = @tiles[spot.index()]
-  if tile.surface() is :sinkhole { return false }
-  tile.mud += 1
-  tile.wet_turns = drying_turns
-  true
+  var flows = List<Flow>()
+  for _ in 0..units {
+    flow = @flow_from(vent, covered)
+    edit tile = @tiles[flow.end.index()]
+    if tile.surface() is :sinkhole {
+      deep_mud += 1
+    } else {
+      tile.mud += 1
+      tile.wet_turns = drying_turns
+    }
+
+    flows.push(flow)
+  }
+
+  flows
+}
+
+// No mud has landed on these spots since `before`, and they're no wetter.
+pub spec fn Ground.spares(self, before: Ground, spots: [Spot]) -> Bool {
+  every spot in spots {
+    @at(spot).rock == before.at(spot).rock
+      and @at(spot).mud == before.at(spot).mud
+      and @at(spot).wet_turns <= before.at(spot).wet_turns
+  }
 }
 
 pub fn Ground.dry(edit self) {
   claim @mud() == (old self).mud()
+  claim every i in 0..spot_count {
+    @tiles[i] == Tile { ..(old @tiles)[i], wet_turns: max((old @tiles)[i].wet_turns - 1, 0) }
+  }
 
   for edit tile in @tiles {
     if tile.wet_turns > 0 { tile.wet_turns -= 1 }

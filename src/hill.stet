@@ -1,0 +1,54 @@
+// A whole mud volcano: its surface, its chambers and the deep reservoir that feeds them.
+import ./chamber { Chamber, Plumbing, keeps_the_rules }
+import ./grid { Spot }
+import ./ground { Flow, Ground }
+
+pub type Hill {
+  pub readonly ground: Ground,
+  pub readonly chambers: List<Chamber>,
+  pub readonly deep_mud: Size,
+  // Where each unit that erupted in the latest turn went.
+  pub readonly flows: List<Flow> = [],
+}
+  // No mud is ever made or lost.
+  claim every method { @total_mud() == (old self).total_mud() }
+  // The plumbing never changes.
+  claim every method { @has_same_plumbing(old self) }
+
+pub spec fn Hill.total_mud(self) -> Int {
+  @deep_mud + @chambers.sum(chamber => chamber.mud) + @ground.mud()
+}
+
+pub spec fn Hill.has_same_plumbing(self, other: Hill) -> Bool {
+  @chambers.size == other.chambers.size
+    and every i in 0..@chambers.size { @chambers[i].plumbing == other.chambers[i].plumbing }
+}
+
+pub fn Hill.new(take ground: Ground, plumbing: [Plumbing], deep_mud: Size) -> Hill {
+  Hill { ground, chambers: plumbing.map(pipes => Chamber.new(pipes)), deep_mud }
+}
+
+// Whether there's too little mud left underground for anything to erupt again.
+pub fn Hill.is_spent(self) -> Bool {
+  @deep_mud == 0 and not @chambers.any(chamber => chamber.is_full())
+}
+
+// `covered` has the spots where there's a stone or the geologist.
+pub fn Hill.take_turn(edit self, covered: [Spot]) {
+  claim @follows_from(old self, covered)
+  claim @ground.spares(old @ground, covered)
+
+  @ground.dry()
+  @flows.clear()
+  for edit chamber in @chambers {
+    chamber.take_turn(edit @deep_mud, covered)
+    if chamber.eruption is some(eruption) {
+      @flows.append(@ground.pour(eruption.vent.spot, eruption.units, covered, edit @deep_mud))
+    }
+  }
+}
+
+pub spec fn Hill.follows_from(self, before: Hill, covered: [Spot]) -> Bool {
+  @chambers.size == before.chambers.size
+    and every i in 0..@chambers.size { keeps_the_rules(before.chambers[i], @chambers[i], covered) }
+}
