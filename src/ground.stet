@@ -29,6 +29,11 @@ pub data Ground { tiles: [Tile; spot_count] }
 
 pub fn Ground.at(self, spot: Spot) -> Tile { @tiles[spot.index()] }
 
+// Whether two spots differ by more than the one level that a person can step up or down.
+pub fn Ground.is_cliff(self, a: Spot, b: Spot) -> Bool {
+  (@at(a).height() - @at(b).height()).abs() > 1
+}
+
 pub spec fn Ground.mud(self) -> Int { @tiles.sum(tile => tile.mud) }
 
 // Where mud rolls next: the lowest neighbor that's lower and isn't covered.

@@ -1,0 +1,111 @@
+// The geologist on a hill: what she can do, and the turn that follows.
+import ./grid { Direction, Spot, are_neighbors }
+import ./hill { Hill }
+import ./layout { Layout }
+
+// `stone` picks up the stone at her feet, or puts down the one that she's carrying.
+pub type Action = walk(Direction) | wait | stone
+
+pub type Refusal =
+  | edge
+  | sinkhole
+  | water
+  | wet_mud
+  | too_high
+  | too_low
+  | no_stone
+  | stone_in_the_way
+  | already_won
+
+pub type Game {
+  pub readonly hill: Hill,
+  pub readonly geologist: Spot,
+  pub readonly notebook: Spot,
+  // These are the stones on the ground.
+  pub readonly stones: List<Spot>,
+  pub readonly is_carrying: Bool = false,
+  pub readonly turn: Size = 0,
+}
+  claim every method { @hill.total_mud() == (old @hill).total_mud() }
+  claim every method { @hill.has_same_plumbing(old @hill) }
+  claim every method { @stone_count() == (old self).stone_count() }
+  // She's never left in water, in a sinkhole or in wet mud.
+  claim every method { @is_on_firm_ground() or not (old self).is_on_firm_ground() }
+
+spec fn Game.stone_count(self) -> Int {
+  @stones.size + if @is_carrying { 1 } else { 0 }
+}
+
+spec fn Game.is_on_firm_ground(self) -> Bool { @hill.ground.at(@geologist).is_firm() }
+
+pub fn Game.new(take layout: Layout) -> Game {
+  Layout { hill, start, notebook, stones } = take layout
+  Game { hill, geologist: start, notebook, stones }
+}
+
+pub fn Game.is_won(self) -> Bool { @geologist == @notebook }
+
+// The spots at which a vent is closed, and which mud flows around.
+pub fn Game.covered(self) -> List<Spot> {
+  claim every spot: Spot {
+    result.has(spot) == (spot == @geologist or @stones.has(spot))
+  }
+
+  @stones + [@geologist]
+}
+
+// Returns where a step would lead, or fails with the reason that she can't take it.
+pub fn Game.step_from(self, from: Spot, direction: Direction) -> Spot {
+  to = from.toward(direction) else fail Refusal.edge
+  tile = @hill.ground.at(to)
+  match tile.surface() {
+    :sinkhole => fail Refusal.sinkhole
+    :water => fail Refusal.water
+    :wet_mud => fail Refusal.wet_mud
+    :rock | :dry_mud => {}
+  }
+
+  if @hill.ground.is_cliff(from, to) {
+    fail if tile.height() > @hill.ground.at(from).height() {
+      Refusal.too_high
+    } else {
+      Refusal.too_low
+    }
+  }
+
+  to
+}
+
+// Plays one turn. If the action is refused, no time passes.
+pub fn Game.play(edit self, action: Action) {
+  claim if fails { identical(self, old self) }
+  claim if action is :wait and not (old self).is_won() { succeeds }
+  claim if succeeds { @hill.follows_from(old @hill, @covered()) }
+  claim if succeeds { @hill.ground.spares(old @hill.ground, @covered()) }
+  claim @geologist == old @geologist or are_neighbors(old @geologist, @geologist)
+  claim (
+    @hill.ground.at(@geologist).height() - (old @hill.ground).at(old @geologist).height()
+  ).abs() <= 1
+
+  if @is_won() { fail Refusal.already_won }
+  match action {
+    :walk(direction) => @geologist = @step_from(@geologist, direction)
+    :wait => {}
+    :stone => @move_stone()
+  }
+
+  @hill.take_turn(@covered())
+  @turn += 1
+}
+
+fn Game.move_stone(edit self) {
+  underfoot = @stones.find(@geologist)
+  if @is_carrying {
+    if underfoot is not none { fail Refusal.stone_in_the_way }
+    @stones.push(@geologist)
+  } else {
+    @stones.remove(underfoot else fail Refusal.no_stone)
+  }
+
+  @is_carrying = not @is_carrying
+}

@@ -1,0 +1,42 @@
+import ./game { Action, Game }
+import ./layout { ChamberPlan, Layout }
+
+// Everything is close to the start, so that a few random moves meet it all.
+const yard = """
+  1* () 1. 1. 3. 3. 3. 3. 3. 3. 3. 3. 3.
+  1@ 1A 1. 1B 3! 3. 3. 3. 3. 3. 3. 3. 3.
+  1* 2C 1. 1. 3. 3. 3. 3. 3. 3. 3. 3. 3.
+  ~~ 3D 1E () 3. 3. 3. 3. 3. 3. 3. 3. 3.
+  ~~ ~~ 1. 1. 3. 3. 3. 3. 3. 3. 3. 3. 3.
+  3. 3. 3. 3. 3. 3. 3. 3. 3. 3. 3. 3. 3.
+  3. 3. 3. 3. 3. 3. 3. 3. 3. 3. 3. 3. 3.
+  3. 3. 3. 3. 3. 3. 3. 3. 3. 3. 3. 3. 3.
+  """
+
+pub fn yard_game() -> Game {
+  plans = [
+    ChamberPlan { vents: "AB", capacity: 2 },
+    ChamberPlan { vents: "ECD", capacity: 5, inflow: 2 },
+  ]
+
+  Game.new(Layout.read(yard, plans, 40))
+}
+
+// Moves are written as the keys that make them: w, a, s and d walk, e moves a stone, and . waits.
+pub fn actions(keys: Str) -> List<Action> {
+  keys.char_list().map(key => match key {
+    'w' => Action.walk(:north)
+    'd' => :walk(:east)
+    's' => :walk(:south)
+    'a' => :walk(:west)
+    'e' => :stone
+    '.' => :wait
+    else => panic("that key isn't a move")
+  })
+}
+
+pub fn yard_after(keys: Str) -> Game {
+  var game = yard_game()
+  for action in actions(keys) { game.play(action) }
+  game
+}

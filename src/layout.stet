@@ -1,0 +1,65 @@
+// A puzzle as it starts, and the notation that puzzles are written in.
+import ./chamber { Plumbing, Units, Vent }
+import ./grid { Spot }
+import ./ground { Ground, RockLevel, Tile }
+import ./hill { Hill }
+
+pub data Layout { hill: Hill, start: Spot, notebook: Spot, stones: List<Spot> }
+
+// `vents` has a letter for each vent, from the least resistant to the most.
+pub data ChamberPlan { vents: Text, capacity: Units, inflow: Units = 1 }
+
+// A map has two characters for each tile. `~~` is water and `()` is a sinkhole. Any other is a
+// height and a mark: `@` for the start, `!` for the notebook, `*` for a stone, a vent's letter,
+// or `.` for nothing. Maps are only written in the source, so a mistake in one is a panic.
+pub fn Layout.read(map: Str, plans: [ChamberPlan], deep_mud: Size) -> Layout {
+  var surface = Ground { tiles: [Tile { rock: 0 }; grid.spot_count] }
+  var marks = Map<Char, List<Spot>>()
+  lines = map.lines()
+  if lines.size != grid.rows { panic("the map has {lines.size} rows") }
+  for row in 0..grid.rows {
+    cells = lines[row].words().list()
+    if cells.size != grid.columns { panic("row {row} has {cells.size} tiles") }
+    for column in 0..grid.columns {
+      spot = Spot { column, row }
+      [level, mark] = cells[column].char_list() else panic("a tile needs two characters")
+      surface.tiles[spot.index()].rock = rock_level(level)
+      marks.get_or_insert(mark, []).push(spot)
+    }
+  }
+
+  for mark, _ in marks {
+    if mark is 'A'..='Z' and plans.count(plan => plan.vents.contains("{mark}")) != 1 {
+      panic("each vent needs exactly one chamber")
+    }
+  }
+
+  Layout {
+    hill: Hill.new(surface, plans.map(plan => plan.plumbing(marks)), deep_mud),
+    start: only_spot(marks, '@'),
+    notebook: only_spot(marks, '!'),
+    stones: marks.get('*') else [],
+  }
+}
+
+fn rock_level(symbol: Char) -> RockLevel {
+  match symbol {
+    '(' => ground.sinkhole_level
+    '~' => ground.water_level
+    else => symbol.to_digit(10) else panic("a height has to be a digit")
+  }
+}
+
+fn only_spot(marks: Map<Char, List<Spot>>, mark: Char) -> Spot {
+  some([spot]) = marks.get(mark) else panic("a mark is missing from the map, or repeated")
+  spot
+}
+
+fn ChamberPlan.plumbing(self, marks: Map<Char, List<Spot>>) -> Plumbing {
+  var vents = List<Vent>()
+  for resistance, name in @vents.char_list() {
+    vents.push(Vent { name, spot: only_spot(marks, name), resistance })
+  }
+
+  Plumbing { capacity: @capacity, inflow: @inflow, vents }
+}
