@@ -55,7 +55,7 @@ pub fn Game.covered(self) -> List<Spot> {
 }
 
 // Returns where a step would lead, or fails with the reason that she can't take it.
-pub fn Game.step_from(self, from: Spot, direction: Direction) -> Spot {
+fn Game.step_from(self, from: Spot, direction: Direction) -> Spot {
   to = from.toward(direction) else fail Refusal.edge
   tile = @hill.ground.at(to)
   match tile.surface() {
@@ -74,6 +74,22 @@ pub fn Game.step_from(self, from: Spot, direction: Direction) -> Spot {
   }
 
   to
+}
+
+// The spots that she could walk to if the ground stayed as it is.
+pub fn Game.reachable(self) -> Set<Spot> {
+  var found = Set.of([@geologist]), unexplored: List<Spot> = [@geologist]
+  while unexplored.pop() is some(from) {
+    for direction in Direction.all {
+      to = @step_from(from, direction) catch Refusal(_) { continue }
+      if not found.has(to) {
+        found.add(to)
+        unexplored.push(to)
+      }
+    }
+  }
+
+  found
 }
 
 // Plays one turn. If the action is refused, no time passes.

@@ -40,3 +40,14 @@ pub fn yard_after(keys: Str) -> Game {
   for action in actions(keys) { game.play(action) }
   game
 }
+
+// The shortest known way to win each hill.
+pub const solutions: List<Text> = [
+  "wddd......ddddsddddds",
+  "...ddewddwesssssa.......wwddddddddd",
+  "ddewwessssss.wwa.....ddddddwwwdddwdd",
+  "dsewwwwddddddsaedwaassssaas.wwwwwddddddddd",
+  ".wddddd.awwwaawaaeddsseddssd....sasddsewaaewwd.........dwwwdddddd",
+  "ddedddsewwdewwwwd.esaaaa..ddddddssddd",
+  "..dsewwwedsssss......wwwwwaedddddesssesssa.wwddewwwddsdwdds.saasssdd",
+]
