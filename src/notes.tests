@@ -1,0 +1,55 @@
+import ./game { Action }
+import ./helpers { actions, yard_game }
+
+fn notes_after(keys: Str) -> (Rhythms, Links) {
+  var game = yard_game(), rhythms = Rhythms.new(game), links = Links.new()
+  for action in actions(keys) {
+    game.play(action)
+    rhythms.observe(game)
+    links.observe(game)
+  }
+
+  (rhythms, links)
+}
+
+test "stepping on a bubbling vent shows where its mud goes instead" {
+  (rhythms, links) = notes_after("..d..")
+  expect rhythms.by_vent.get('A') == [:quiet, :quiet, :bubbling, :rattling, :knocking, :covered]
+  expect rhythms.by_vent.get('B') == [:quiet, :quiet, :quiet, :bubbling, :erupting, :quiet]
+  expect links.groups == [['A', 'B']]
+}
+
+test "watching fills the chart, but gives no link away" {
+  (rhythms, links) = notes_after(".".repeat(50))
+  expect rhythms.by_vent.keys() == ['A', 'B', 'C', 'D', 'E']
+  expect rhythms.by_vent.values().all(signs => signs.size == charted_turns)
+  expect links.groups.is_empty()
+}
+
+test "a link between two groups merges them" {
+  var links = Links.new()
+  for (a, b) in [('F', 'E'), ('A', 'D'), ('C', 'B'), ('D', 'B')] { links.join(a, b) }
+  expect links.groups == [['A', 'B', 'C', 'D'], ['E', 'F']]
+}
+
+test "the notes never link vents of different chambers" (moves: List<Action>) {
+  var game = yard_game(), links = Links.new()
+  for action in moves {
+    game.play(action) catch _ { continue }
+    links.observe(game)
+    for group in links.groups {
+      expect group.all(name => name is 'A' | 'B') or group.all(name => name is 'C' | 'D' | 'E')
+    }
+  }
+}
+
+test "a vent is always seen to bubble on the turn before it erupts" (moves: List<Action>) {
+  var game = yard_game()
+  for action in moves {
+    before = sightings(game)
+    game.play(action) catch _ { continue }
+    for i, sighting in sightings(game) {
+      if sighting.sign is :erupting { expect before[i].sign is :bubbling | :rattling }
+    }
+  }
+}
