@@ -1,0 +1,54 @@
+// A player's time on one hill: the game so far, the notes on it, and the way back.
+import ./game { Action, Game }
+import ./notes { Links, Rhythms }
+
+pub type Attempt {
+  start: Game,
+  pub readonly game: Game,
+  pub readonly rhythms: Rhythms,
+  // The plumbing never changes, so what she has learned outlasts an undo or a restart.
+  pub readonly links: Links,
+  pub readonly fewest_turns: Size? = none,
+  // Undo replays these from the start, which is far smaller than keeping every turn's game.
+  actions: List<Action> = [],
+  // The actions that each restart threw away, so that a restart can be undone too.
+  abandoned: List<List<Action>> = [],
+}
+
+pub fn Attempt.new(start: Game) -> Attempt {
+  Attempt { start, game: start, rhythms: Rhythms.new(start), links: Links.new() }
+}
+
+pub fn Attempt.play(edit self, action: Action) {
+  @game.play(action)
+  @actions.push(action)
+  @rhythms.observe(@game)
+  @links.observe(@game)
+  if @game.is_won() {
+    @fewest_turns = min(@game.turn, @fewest_turns else @game.turn)
+  }
+}
+
+pub fn Attempt.restart(edit self) {
+  if @actions.is_empty() { return }
+  @abandoned.push(@actions)
+  @replay([])
+}
+
+// Takes back the latest turn or restart, if there is one.
+pub fn Attempt.undo(edit self) {
+  if @actions.pop() is not none {
+    @replay(@actions)
+  } else if @abandoned.pop() is some(actions) {
+    @replay(actions)
+  }
+}
+
+fn Attempt.replay(edit self, actions: [Action]) {
+  @game = @start
+  @rhythms = Rhythms.new(@start)
+  @actions.clear()
+  for action in actions {
+    @play(action) catch _ { panic("an action that was accepted before is refused now") }
+  }
+}
