@@ -1,0 +1,47 @@
+// Puts what happens on the hill into words.
+import ./chamber { Eruption }
+import ./game { Game, Refusal }
+import ./notes
+
+pub table of_refusal(refusal: Refusal) -> Str {
+  :edge             => "You're not leaving without that notebook."
+  :sinkhole         => "That sinkhole goes all the way down."
+  :water            => "The water is scalding. Dried mud would bridge it."
+  :wet_mud          => "That mud is still wet. It takes three turns to dry."
+  :too_high         => "That's too high. You can only climb one level at a time."
+  :too_low          => "That's too far down. You can only step down one level at a time."
+  :no_stone         => "There's no stone here. Stand on one to pick it up."
+  :stone_in_the_way => "There's a stone here already."
+  :already_won      => "You have your notebook back."
+}
+
+// Tells what the vents did in the latest turn, in alphabetical order.
+pub fn of_turn(game: Game) -> Text {
+  eruptions = game.hill.chambers.filter_map(chamber => chamber.eruption)
+  var sentences =
+    eruptions.sorted_by(eruption => eruption.vent.name).map(eruption => of_eruption(eruption, game))
+  for sighting in notes.sightings(game) {
+    if sighting.sign is :bubbling { sentences.push("{sighting.name} is bubbling.") }
+  }
+
+  sentences.join(" ")
+}
+
+fn of_eruption(eruption: Eruption, game: Game) -> Text {
+  verb = match eruption.units {
+    0..=4 => "hiccups"
+    5 => "burps"
+    else => "belches"
+  }
+
+  event = "{eruption.vent.name} {verb} {eruption.units} mud"
+  match eruption.knocks {
+    [] => "{event}."
+    [vent] if vent.spot == game.geologist => "{event}, and {vent.name} knocks under your boots!"
+    [vent] => "{event}, and {vent.name} knocks under its stone!"
+    else => {
+      names = eruption.knocks.map(vent => "{vent.name}").sorted()
+      "{event}, and {names.join(" and ")} knock together!"
+    }
+  }
+}

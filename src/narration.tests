@@ -1,0 +1,7 @@
+import ./helpers { yard_after }
+
+expect of_turn(yard_after(".")) == ""
+expect of_turn(yard_after("...")) == "A hiccups 2 mud. E is bubbling."
+expect of_turn(yard_after("....")) == "E burps 5 mud."
+expect of_turn(yard_after("d.....")) == "B hiccups 2 mud, and A knocks under your boots!"
+expect of_turn(yard_after("wesdea")) == "B hiccups 2 mud, and A knocks under its stone!"
