@@ -45,3 +45,15 @@ fn of_eruption(eruption: Eruption, game: Game) -> Text {
     }
   }
 }
+
+pub fn of_win(turns: Size, par: Size) -> Text {
+  score = if turns > par {
+    "{turns - par} over par"
+  } else if turns < par {
+    "{par - turns} under par"
+  } else {
+    "right on par"
+  }
+
+  "Your notebook, only slightly muddy! That took {turns} turns, {score}."
+}

@@ -5,6 +5,7 @@ import ./app { App }
 import ./game { Action }
 import ./map_view
 import ./narration
+import ./notes_view
 import ./palette { chalk, ember, gold, ink, pencil, sky }
 
 const screen_columns = 80
@@ -75,6 +76,7 @@ fn show_hill(app: App) {
       width: :fixed(map_view.width),
       (edit frame) => map_view.draw(edit frame, app.attempt().game, beat),
     )
+    ui.column(width: :fill, () => notes_view.show(app.attempt()))
   })
 
   ui.label("")
@@ -109,6 +111,10 @@ fn status_bar(app: App) {
 
 fn messages(app: App) {
   game = app.attempt().game
+  if game.is_won() {
+    return ui.text(narration.of_win(game.turn, app.level().par), style: ink(gold, bold: true))
+  }
+
   ui.column(height: :fixed(2), () => ui.text(narration.of_turn(game)))
   match app.notice {
     some(:refused(refusal)) => ui.text(narration.of_refusal(refusal), style: ink(ember))

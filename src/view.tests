@@ -1,3 +1,5 @@
+import ./helpers { solutions }
+
 // Returns the text on the screen after these keys are typed.
 fn screen_after(keys: Str, size: (Int, Int) = (80, 24)) -> Text {
   var app = App.new(), session = ui.Session.new(size)
@@ -29,4 +31,14 @@ test "it says when the mud has run out" {
 
 test "a small window asks for more room" {
   expect screen_after("", each((79, 24), (80, 23))).contains("needs 80 columns")
+}
+
+test "the notes chart each vent, and show a link once it's found" {
+  expect not screen_after("wddd").contains("A══B")
+  expect screen_after("wddd.").contains(each("····_!", "····o▲", "A══B"))
+}
+
+test "the notebook shows the plumbing, but only after a win" {
+  expect not screen_after("wddd......").contains("A → B")
+  expect screen_after(solutions[0]).contains(each("A → B", "holds 4, gains 1", "right on par"))
 }
