@@ -8,7 +8,11 @@ pub type LevelIndex = Size where it < levels.all.size
 // A remark that lasts until the player's next move.
 pub type Notice = refused(Refusal) | hint
 
+pub type Page = menu | hill
+
 pub type App {
+  pub page: Page = :menu,
+  pub is_reading_guide: Bool = false,
   // There's one for each level, so leaving a hill loses nothing.
   pub readonly attempts: List<Attempt>,
   pub readonly chosen: LevelIndex = 0,
@@ -21,6 +25,21 @@ pub fn App.new() -> App {
 
 pub fn App.level(self) -> levels.Level { levels.all[@chosen] }
 pub fn App.attempt(self) -> read Attempt { @attempts[@chosen] }
+
+// Selects a level, if there is one at that index.
+pub fn App.choose(edit self, index: Int) {
+  if LevelIndex.of(index) is some(chosen) { @chosen = chosen }
+}
+
+// Goes back to where she was on that hill, or to its start if she has won it. Past the last hill,
+// it goes to the menu.
+pub fn App.visit(edit self, index: Int) {
+  @page = :menu
+  @chosen = LevelIndex.of(index) else return
+  @page = :hill
+  @notice = none
+  if @attempt().game.is_won() { @restart() }
+}
 
 pub fn App.play(edit self, action: Action) {
   @notice = none

@@ -6,6 +6,7 @@ import ./game { Action }
 import ./map_view
 import ./narration
 import ./notes_view
+import ./pages
 import ./palette { chalk, ember, gold, ink, pencil, sky }
 
 const screen_columns = 80
@@ -15,15 +16,45 @@ const beat_length = 250ms
 pub fn show(edit app: App) {
   ui.column(width: :fill, height: :fill, style: ink(chalk), () => ui.with_size((columns, rows) => {
     if columns < screen_columns or rows < screen_rows {
-      ui.text(
-        "The hill needs {screen_columns} columns and {screen_rows} rows. Enlarge the window, or press Q to quit."
-      )
+      ui.text("The hill needs {screen_columns} columns and {screen_rows} rows.")
+      ui.text("Enlarge the window, or press Q to quit.")
       on_key(key => if key is :char('q') { ui.quit() })
     } else {
-      centered(() => show_hill(app))
-      on_key(key => press_on_hill(edit app, key))
+      centered(() => show_page(app))
+      on_key(key => press(edit app, key))
     }
   }))
+}
+
+fn show_page(app: App) {
+  _ = ui.every("animation", beat_length)
+  beat = ui.elapsed().ms() / beat_length.ms()
+  match app.page {
+    _ if app.is_reading_guide => pages.guide()
+    :menu => pages.menu(app, beat)
+    :hill => show_hill(app, beat)
+  }
+
+  ui.spacer()
+  key_bar(key_help(app))
+}
+
+fn key_help(app: App) -> List<(Str, Str)> {
+  match app.page {
+    _ if app.is_reading_guide => [("Any key", "back")]
+    :menu => [("↑↓", "choose"), ("Enter", "set out"), ("?", "guide"), ("Q", "quit")]
+    :hill if app.attempt().game.is_won() => [("Enter", "go on"), ("R", "try again"), ("Q", "menu")]
+    :hill => [
+      ("←↑↓→", "walk"),
+      ("Space", "wait"),
+      ("E", "stone"),
+      ("U", "undo"),
+      ("R", "restart"),
+      ("T", "tip"),
+      ("?", "guide"),
+      ("Q", "menu"),
+    ]
+  }
 }
 
 fn centered(page: fn()) {
@@ -56,20 +87,38 @@ table action_for(key: Key) -> Action? {
   else                               => none
 }
 
+fn press(edit app: App, key: Key) {
+  match app.page {
+    _ if app.is_reading_guide => app.is_reading_guide = false
+    _ if key is :char('?') => app.is_reading_guide = true
+    :menu => press_in_menu(edit app, key)
+    :hill => press_on_hill(edit app, key)
+  }
+}
+
+fn press_in_menu(edit app: App, key: Key) {
+  if action_for(key) is some(:walk(direction)) { return app.choose(app.chosen + direction.down) }
+  match key {
+    :enter | :char(' ') => app.visit(app.chosen)
+    :char('q') => ui.quit()
+    :char(digit) if digit.to_digit(10) is some(number) => app.visit(Int(number) - 1)
+    else => {}
+  }
+}
+
 fn press_on_hill(edit app: App, key: Key) {
   if action_for(key) is some(action) { return app.play(action) }
   match key {
     :char('u') | :backspace => app.undo()
     :char('r') => app.restart()
     :char('t') => app.ask_for_hint()
-    :char('q') => ui.quit()
+    :char('q') | :escape => app.page = :menu
+    :enter if app.attempt().game.is_won() => app.visit(app.chosen + 1)
     else => {}
   }
 }
 
-fn show_hill(app: App) {
-  _ = ui.every("animation", beat_length)
-  beat = ui.elapsed().ms() / beat_length.ms()
+fn show_hill(app: App, beat: Size) {
   status_bar(app)
   ui.row(height: :fixed(map_view.height), gap: 2, () => {
     ui.canvas(
@@ -81,16 +130,6 @@ fn show_hill(app: App) {
 
   ui.label("")
   messages(app)
-  ui.spacer()
-  key_bar([
-    ("←↑↓→", "walk"),
-    ("Space", "wait"),
-    ("E", "stone"),
-    ("U", "undo"),
-    ("R", "restart"),
-    ("T", "tip"),
-    ("Q", "quit"),
-  ])
 }
 
 fn status_bar(app: App) {

@@ -1,6 +1,5 @@
 // Types into the built program, PROGRAM, on a terminal of its own, and checks what it draws.
-//
-// Keep this to starting, a key or two and quitting. Test whole screens with a ui.Session.
+// It wins the first hill and quits.
 import exec
 import net
 import settings
@@ -28,9 +27,13 @@ fn main() {
   :started(child) = exec.start(program, options) else panic("it didn't start")
   terminal = Exec.stream(child, :input) else panic("it has no terminal")
   var screen = tui.Pane.new(80, 24, 0)
+  wait_for(terminal, edit screen, "First Hiccup")
+  terminal.add("\r".bytes)
   wait_for(terminal, edit screen, "Turn 0")
-  terminal.add("d".bytes)
-  wait_for(terminal, edit screen, "Turn 1")
+  terminal.add("wddd......ddddsddddds".bytes)
+  wait_for(terminal, edit screen, "right on par")
+  terminal.add("q".bytes)
+  wait_for(terminal, edit screen, "won in 21")
   terminal.add("q".bytes)
 
   // Read to the end, since it can't end while the terminal's buffer is full.

@@ -1,0 +1,119 @@
+// The two pages that aren't a hill: the list of hills, and the field guide.
+import extra/term_ui as ui
+import extra/tui { Run, Style }
+import ./app { App }
+import ./levels
+import ./notes_view { mark }
+import ./palette { badge, chalk, ember, gold, ink, pencil, sky }
+
+const plumes = [
+  ["             ", "             ", "             "],
+  ["             ", "             ", "      °      "],
+  ["             ", "      °      ", "     o       "],
+  ["       °     ", "     o       ", "      O°     "],
+  ["             ", "             ", "     ▄█▄     "],
+  ["    hic!     ", "   ° ▄█▄ °   ", "    ▄███▄    "],
+  [" °  hic!   ° ", "  o   °   o  ", "     ▄▄▄     "],
+  ["    hic!     ", "°           °", " o         o "],
+]
+
+const slopes = [
+  "▄▄██≈≈≈≈≈██▄▄", "▄▄█████≈≈████≈███▄▄", "▄▄▄███████≈███████≈≈██████▄▄▄",
+  "▄▄▄▄▄██████████≈≈████████≈██████████▄▄▄▄▄",
+]
+
+fn centered_runs(take runs: List<Run>) { ui.styled_text(runs, wraps: false, align: :center) }
+
+fn volcano(beat: Size) {
+  for line in plumes[beat % plumes.size] { ui.label(line, style: ink(ember), align: :center) }
+  for i, slope in slopes {
+    var runs = slope.char_list().map(cell => Run {
+      text: "{cell}",
+      style: if cell == '≈' { wet_mud } else { ink(palette.dry_mud(7 - 2 * i)) },
+    })
+
+    if i == slopes.size - 1 {
+      runs =
+        [Run { text: " " }, geologist, Run { text: "  " }] + runs + [Run { text: "  " }, notebook]
+    }
+
+    centered_runs(runs)
+  }
+}
+
+pub fn menu(app: App, beat: Size) {
+  volcano(beat)
+  ui.label("")
+  ui.label("T H E   H I C C U P I N G   H I L L", style: ink(gold, bold: true), align: :center)
+  ui.label("You've left your notebook on the far side of a mud volcano. Again.", align: :center)
+  ui.label("")
+  ui.label("")
+  for i, level in levels.all {
+    record = if app.attempts[i].fewest_turns is some(turns) { "won in {turns}" } else { "" }
+    (pointer, style) = if i == app.chosen { ("@", badge(sky)) } else { (" ", ink(chalk)) }
+    text = " {pointer} {i + 1}. {level.name.pad_end(20)} par {level.par}   {record.pad_end(11)}"
+    centered_runs([Run { text, style }])
+  }
+}
+
+const geologist = Run { text: "@", style: badge(sky) }
+const notebook = Run { text: "≡≡", style: badge(gold) }
+const wet_mud = Style { color: ember, background: palette.wet_mud }
+const dry_mud = Style { color: palette.wet_mud, background: palette.dry_mud(3) }
+const water = Style { color: palette.ripple, background: palette.water }
+
+const paragraphs: List<Text> = [
+  "Hidden chambers fill from the deep mud with every turn. A full one empties through its easiest "
+    + "open vent, which always bubbles first. Stand on a vent, or cap it with a stone, and the mud "
+    + "has to find another way out.",
+  "Mud takes the steepest way down, around you and your stones. Each unit raises a tile by one "
+    + "level, and dries in three turns. Only sinkholes give it back.",
+  "You can step up or down one level. The heights that you can reach are white.",
+]
+
+fn legend(entries: [(Run, Str)]) {
+  ui.column(width: :fill, () => {
+    for (symbol, meaning) in entries {
+      gap = " ".repeat(4 - symbol.text.char_count())
+      ui.styled_text([symbol, Run { text: gap + meaning }], wraps: false)
+    }
+  })
+}
+
+pub fn guide() {
+  ui.label("Field guide", style: ink(gold, bold: true))
+  ui.label("")
+  for paragraph in paragraphs {
+    ui.text(paragraph)
+    ui.label("")
+  }
+
+  ui.row(() => {
+    legend([
+      (geologist, "you"),
+      (notebook, "your notebook"),
+      (Run { text: "●", style: badge(chalk) }, "a stone"),
+      (Run { text: "·A" }, "a vent"),
+      (Run { text: "≈≈", style: wet_mud }, "wet mud"),
+      (Run { text: "··", style: dry_mud }, "dried mud"),
+      (Run { text: "~ ", style: water }, "scalding water"),
+      (Run { text: "╰╯", style: ink(pencil) }, "a sinkhole"),
+      (Run { text: "▙▂", style: badge(palette.rock(4)) }, "a cliff"),
+    ])
+
+    legend([
+      (mark(:quiet), "the vent is quiet"),
+      (mark(:bubbling), "bubbling, and about to erupt"),
+      (mark(:erupting), "erupting"),
+      (mark(:covered), "covered, by you or a stone"),
+      (mark(:rattling), "covered, but still bubbling"),
+      (mark(:knocking), "knocking: a connected vent erupted"),
+    ])
+  })
+
+  ui.label("")
+  ui.text(
+    "Walk with the arrows, WASD or HJKL. E picks up the stone that you're standing on, "
+      + "or puts down the one that you're carrying."
+  )
+}
