@@ -92,6 +92,13 @@ pub fn Game.reachable(self) -> Set<Spot> {
   found
 }
 
+// Whether she can't walk to the notebook or to any vent.
+pub fn Game.is_hemmed_in(self) -> Bool {
+  reachable = @reachable()
+  vents = @hill.chambers.flat_map(chamber => chamber.plumbing.vents)
+  not reachable.has(@notebook) and not vents.any(vent => reachable.has(vent.spot))
+}
+
 // Plays one turn. If the action is refused, no time passes.
 pub fn Game.play(edit self, action: Action) {
   claim if fails { identical(self, old self) }

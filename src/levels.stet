@@ -144,14 +144,14 @@ pub const all: List<Level> = [
     chambers: [
       ChamberPlan { vents: "CAB", capacity: 4 },
       ChamberPlan { vents: "GDE", capacity: 6 },
-      ChamberPlan { vents: "FHI", capacity: 3 },
+      ChamberPlan { vents: "FHJ", capacity: 3 },
     ],
     map: """
       1. () 1. 1. 4. 4. () 4. 7. 8. 7. ~~ ~~
       1. 2A 1. 1. 4. 4. 5D 4. 7. 9. 7. ~~ ~~
       1. 1. 1. 1B 4. 4. 4. 4E 7. 8. 6. 5. 4.
       1@ 1. 1. 1. 4. 4. 4. 4. 7. 7. 6. () 3H
-      1. 1* 1. 1. 1. 4. 4* 4. 7. 7. 2I 2. 2.
+      1. 1* 1. 1. 1. 4. 4* 4. 7. 7. 2J 2. 2.
       1. 1. 1. 1. 1. 4. 4. 5F 7. ~~ ~~ ~~ ~~
       1. 1. 2C 1. 1. 4. 4. () ~~ ~~ ~~ ~~ ~~
       ~~ 1. () 1. () 5G 4. 4. ~~ ~~ 1. 1. 2!

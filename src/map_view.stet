@@ -92,9 +92,11 @@ fn has_cliff(terrain: Ground, spot: Spot, direction: Direction) -> Bool {
 
 fn draw_cliffs(edit frame: Frame, spot: Spot, terrain: Ground) {
   style = style_on(terrain.at(spot), palette.night)
-  if has_cliff(terrain, spot, :south) { put(edit frame, spot, (0, 1), "▂▂▂▂", style) }
+  has_south_cliff = has_cliff(terrain, spot, :south)
+  if has_south_cliff { put(edit frame, spot, (0, 1), "▂▂▂▂", style) }
   if has_cliff(terrain, spot, :west) {
-    for row in 0..tile_height { put(edit frame, spot, (0, row), "▌", style) }
+    put(edit frame, spot, (0, 0), "▌", style)
+    put(edit frame, spot, (0, 1), if has_south_cliff { "▙" } else { "▌" }, style)
   }
 }
 

@@ -13,8 +13,8 @@ pub const ripple = Color.rgb(88, 152, 190)
 pub const wet_mud = Color.rgb(92, 44, 20)
 
 // Higher ground is paler.
-pub fn rock(height: Int) -> Color { blend((40, 66, 48), (146, 146, 150), height) }
-pub fn dry_mud(height: Int) -> Color { blend((116, 80, 46), (190, 146, 92), height) }
+pub fn rock(height: Int) -> Color { blend((70, 104, 68), (156, 152, 160), height) }
+pub fn dry_mud(height: Int) -> Color { blend((138, 94, 52), (196, 150, 94), height) }
 
 fn blend(low: (u8, u8, u8), high: (u8, u8, u8), height: Int) -> Color {
   eighths = height.clamp(1, 9) - 1

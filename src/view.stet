@@ -162,6 +162,10 @@ fn messages(app: App) {
       "The hill has run out of mud. If there's no way across, press U to undo or R to restart.",
       style: ink(ember),
     )
+    none if game.is_hemmed_in() => ui.text(
+      "You're hemmed in. If waiting doesn't open a way out, press U to undo.",
+      style: ink(ember),
+    )
     none => ui.text(app.level().introduction, style: ink(pencil))
   }
 }

@@ -3,7 +3,7 @@ import ./helpers { solutions }
 // Returns the text on the screen after these keys are typed.
 fn screen_from_menu(keys: Str, size: (Int, Int) = (80, 24)) -> Text {
   var app = App.new(), session = ui.Session.new(size)
-  session.send_keys(keys, uses_alt: false)
+  session.send_keys(keys)
   frame = session.render((edit provider) => with ui.View = edit provider { show(edit app) })
   frame.text()
 }
@@ -30,6 +30,11 @@ test "U undoes, R restarts and T gives a tip" {
 
 test "it says when the mud has run out" {
   expect screen_after("wddd" + ".".repeat(60)).contains("run out of mud")
+}
+
+test "it says when she's hemmed in" {
+  // She caps B, dams the gully herself, and the mud piles up around her.
+  expect screen_from_menu("4dsedsdeawwwwwdddddsa" + ".".repeat(12)).contains("hemmed in")
 }
 
 test "a small window asks for more room" {
