@@ -23,7 +23,12 @@ pub fn Tile.surface(self) -> Surface {
   if @rock == water_level { :water } else { :rock }
 }
 
-pub fn Tile.is_firm(self) -> Bool { @surface() is :rock | :dry_mud }
+pub fn Tile.is_firm(self) -> Bool {
+  claim result
+    == (@rock >= water_level and @rock + @mud > water_level and (@mud == 0 or @wet_turns == 0))
+
+  @surface() is :rock | :dry_mud
+}
 
 pub data Ground { tiles: [Tile; spot_count] }
 
@@ -81,6 +86,7 @@ pub fn Ground.pour(
   require not covered.has(vent)
   claim @mud() + deep_mud == (old self).mud() + old deep_mud + units
   claim @spares(old self, covered)
+  claim every i in 0..spot_count { @tiles[i].mud >= (old @tiles)[i].mud }
 
   var flows = List<Flow>()
   for _ in 0..units {
