@@ -28,3 +28,12 @@
 - Mud leaves a vent one unit at a time. Each rolls to the lowest neighboring tile until none is
   lower. Ties go north, east, south and then west. No mud leaves by the edge of the map.
 - Mud that settles on a vent raises it, and doesn't block it.
+- Each hill is one game, with plumbing that's the same every time it's played.
+- She carries one stone at a time, and a tile holds one. She can walk over a stone, and picking one
+  up or putting it down takes a turn.
+- She notes a link when a vent erupts while another of its chamber is covered. Links outlast an undo
+  and a restart, but the chart of rhythms doesn't.
+- She can't lose. If the mud runs out, or she can reach neither a vent nor the notebook, the screen
+  says so and play goes on.
+- Every hill is open from the start. One that she leaves is kept as it was, unless she has won it.
+- A win shows the hill's true plumbing.
