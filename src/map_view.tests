@@ -1,20 +1,28 @@
 import ./helpers { yard_after }
 
 // The part of the yard in which things happen.
-fn corner(game: Game) -> List<Text> {
+fn corner(game: Game) -> Text {
   var frame = Frame.new((20, 4))
   draw(edit frame, game, 0)
-  frame.text().lines().map(line => "{line}")
+  frame.text().lines().join("\n")
 }
 
 test "while she stands on A, B bubbles below a cliff" {
-  expect corner(yard_after("d."))
-    == [" ● 1╭──╮   1   1▌  3", "    ╰──╯        ▌", "   1 @A1   1 °B1▌≡≡3", "                ▌"]
+  expect corner(yard_after("d.")) == """
+     ● 1╭──╮   1   1▌  3
+        ╰──╯        ▌
+       1 @A1   1 °B1▌≡≡3
+                    ▌
+    """
 }
 
 test "then its mud flows north, and the cliff is gone" {
-  expect corner(yard_after("d.."))
-    == [" ● 1╭──╮   1≈≈≈2   3", "    ╰──╯    ≈≈≈≈", "   1 @A1   1≈▲B2 ≡≡3", "            ≈↑≈≈"]
+  expect corner(yard_after("d..")) == """
+     ● 1╭──╮   1≈≈≈2   3
+        ╰──╯    ≈≈≈≈
+       1 @A1   1≈▲B2 ≡≡3
+                ≈↑≈≈
+    """
 }
 
 test "a vent doesn't hide a height of two digits" {
