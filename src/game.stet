@@ -54,8 +54,18 @@ pub fn Game.covered(self) -> List<Spot> {
   @stones + [@geologist]
 }
 
+// She can step to firm ground that's next to her, and at most one level up or down.
+spec fn Game.can_step(self, from: Spot, to: Spot) -> Bool {
+  are_neighbors(from, to)
+    and @hill.ground.at(to).is_firm()
+    and -1 <= @hill.ground.at(to).height() - @hill.ground.at(from).height() <= 1
+}
+
 // Returns where a step would lead, or fails with the reason that she can't take it.
 fn Game.step_from(self, from: Spot, direction: Direction) -> Spot {
+  claim succeeds == (from.toward(direction) is some(next) and @can_step(from, next))
+  claim if succeeds { from.toward(direction) == result }
+
   to = from.toward(direction) else fail Refusal.edge
   tile = @hill.ground.at(to)
   match tile.surface() {
@@ -76,17 +86,54 @@ fn Game.step_from(self, from: Spot, direction: Direction) -> Spot {
   to
 }
 
+spec fn Game.steps_stay_in(self, region: Set<Spot>, from: Spot) -> Bool {
+  every to: Spot { not @can_step(from, to) or region.has(to) }
+}
+
+// She's in the region, and no step leads out of it.
+spec fn Game.is_confined_to(self, region: Set<Spot>) -> Bool {
+  region.has(@geologist) and every from in region { @steps_stay_in(region, from) }
+}
+
+// A spot is within reach if no region can confine her without it.
+spec fn Game.is_within_reach(self, spot: Spot) -> Bool {
+  every region: Set<Spot> { not @is_confined_to(region) or region.has(spot) }
+}
+
 // The spots that she could walk to if the ground stayed as it is.
 pub fn Game.reachable(self) -> Set<Spot> {
+  // It misses none of them, and has no others.
+  claim @is_confined_to(result)
+  claim every spot in result { @is_within_reach(spot) }
+
   var found = Set.of([@geologist]), unexplored: List<Spot> = [@geologist]
   while unexplored.pop() is some(from) {
-    for direction in Direction.all {
+    invariant found.has(@geologist)
+    invariant every spot in found { @is_within_reach(spot) }
+    invariant every spot in unexplored { @is_within_reach(spot) }
+    invariant every spot in found { unexplored.has(spot) or @steps_stay_in(found, spot) }
+
+    for i, direction in Direction.all {
+      invariant found.has(@geologist)
+      invariant every spot in found { @is_within_reach(spot) }
+      invariant every spot in unexplored { @is_within_reach(spot) }
+      invariant every spot in found {
+        spot == from or unexplored.has(spot) or @steps_stay_in(found, spot)
+      }
+
+      invariant every tried in Direction.all[..i] {
+        if from.toward(tried) is some(next) and @can_step(from, next) { found.has(next) }
+      }
+
       to = @step_from(from, direction) catch Refusal(_) { continue }
       if not found.has(to) {
         found.add(to)
         unexplored.push(to)
       }
     }
+
+    proof grid.neighbors_lie_in_a_direction(from)
+    prove @steps_stay_in(found, from)
   }
 
   found
@@ -94,15 +141,32 @@ pub fn Game.reachable(self) -> Set<Spot> {
 
 // Whether she can't walk to the notebook or to any vent.
 pub fn Game.is_hemmed_in(self) -> Bool {
+  claim result == every spot in @reachable() { spot != @notebook and not @hill.has_vent_at(spot) }
+
   reachable = @reachable()
   vents = @hill.chambers.flat_map(chamber => chamber.plumbing.vents)
   not reachable.has(@notebook) and not vents.any(vent => reachable.has(vent.spot))
 }
 
+spec fn Game.allows(self, action: Action) -> Bool {
+  @geologist != @notebook and match action {
+    :walk(direction) => @geologist.toward(direction) is some(to) and @can_step(@geologist, to)
+    :wait => true
+    :stone => @is_carrying != @stones.has(@geologist)
+  }
+}
+
 // Plays one turn. If the action is refused, no time passes.
 pub fn Game.play(edit self, action: Action) {
   claim if fails { identical(self, old self) }
-  claim if action is :wait and not (old self).is_won() { succeeds }
+  claim succeeds == (old self).allows(action)
+  claim if succeeds { @turn == old @turn + 1 }
+  claim if succeeds and action is :walk(direction) {
+    (old @geologist).toward(direction) == @geologist
+  } else {
+    @geologist == old @geologist
+  }
+
   claim if succeeds { @hill.follows_from(old @hill, @covered()) }
   claim if succeeds { @hill.ground.spares(old @hill.ground, @covered()) }
   claim @geologist == old @geologist or are_neighbors(old @geologist, @geologist)

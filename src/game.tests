@@ -27,3 +27,21 @@ test "a stone keeps a vent shut after she has left" {
   expect yard_after("wesdea").hill.ground.at(ramp).mud == 1
   expect yard_after("wesd.a").hill.ground.at(ramp).mud == 0
 }
+
+// A lake, but for this strip of tiles along its north edge. It has one vent, which is A.
+fn strip_game(tiles: Str) -> Game {
+  strip = tiles + " ~~".repeat(grid.columns - tiles.words().count())
+  lake = ("\n" + "~~ ".repeat(grid.columns)).repeat(grid.rows - 1)
+  Game.new(Layout.read(strip + lake, [layout.ChamberPlan { vents: "A", capacity: 1 }], 9))
+}
+
+test "she can reach all that's short of a cliff, water or a sinkhole" {
+  game = strip_game("1A 1@ 2. 3. 2. 1. {each("3.", "~~", "()")} 1. 1!")
+  expect game.reachable().map(spot => spot.index()).sorted() == [0, 1, 2, 3, 4, 5]
+}
+
+test "she's hemmed in only if she can reach neither a vent nor the notebook" {
+  expect strip_game("3A 1. 1@ 1. 3!").is_hemmed_in()
+  expect not strip_game("3A 1. 1@ 1. 2!").is_hemmed_in()
+  expect not strip_game("2A 1. 1@ 1. 3!").is_hemmed_in()
+}

@@ -29,6 +29,12 @@ pub spec fn are_neighbors(a: Spot, b: Spot) -> Bool {
   (a.column - b.column).abs() + (a.row - b.row).abs() == 1
 }
 
+pub proof fn neighbors_lie_in_a_direction(from: Spot) {
+  claim every to: Spot {
+    are_neighbors(from, to) == any direction in Direction.all { from.toward(direction) == to }
+  }
+}
+
 expect Spot { column: 3, row: 2 }.toward(:north) == Spot { column: 3, row: 1 }
 expect Spot { column: 0, row: 2 }.toward(:west) is none
 expect Spot { column: 12, row: 2 }.toward(:east) is none

@@ -24,6 +24,12 @@ pub spec fn Hill.has_same_plumbing(self, other: Hill) -> Bool {
     and every i in 0..@chambers.size { @chambers[i].plumbing == other.chambers[i].plumbing }
 }
 
+pub spec fn Hill.has_vent_at(self, spot: Spot) -> Bool {
+  any chamber in @chambers {
+    any vent in chamber.plumbing.vents { vent.spot == spot }
+  }
+}
+
 pub fn Hill.new(take ground: Ground, plumbing: [Plumbing], deep_mud: Size) -> Hill {
   Hill { ground, chambers: plumbing.map(pipes => Chamber.new(pipes)), deep_mud }
 }
