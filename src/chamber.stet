@@ -71,6 +71,10 @@ pub spec fn never_stalls(before: Chamber, after: Chamber, covered: [Spot]) -> Bo
 
 pub spec fn Chamber.erupted_units(self) -> Int { @eruption?.units else 0 }
 
+pub spec fn Chamber.erupts_at(self, spot: Spot) -> Bool {
+  @eruption is some(eruption) and eruption.vent.spot == spot
+}
+
 // Erupts, or else fills from the deep reservoir.
 pub fn Chamber.take_turn(edit self, edit deep_mud: Size, covered: [Spot]) {
   claim keeps_the_rules(old self, self, covered)

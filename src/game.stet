@@ -28,6 +28,7 @@ pub type Game {
 }
   claim every method { @hill.total_mud() == (old @hill).total_mud() }
   claim every method { @hill.has_same_plumbing(old @hill) }
+  claim every method { @hill.ground.builds_on(old @hill.ground) }
   claim every method { @stone_count() == (old self).stone_count() }
   // She's never left in water, in a sinkhole or in wet mud.
   claim every method { @is_on_firm_ground() or not (old self).is_on_firm_ground() }

@@ -43,8 +43,13 @@ pub spec fn Ground.mud(self) -> Int { @tiles.sum(tile => tile.mud) }
 
 // Where mud rolls next: the lowest neighbor that's lower and isn't covered.
 fn Ground.downhill(self, from: Spot, covered: [Spot]) -> Spot? {
-  claim if result is some(to) { @can_flow(from, to, covered) }
+  claim if result is some(to) {
+    @is_steepest_way(from, to, covered)
+  } else {
+    @holds_mud(from, covered)
+  }
 
+  proof grid.neighbors_lie_in_a_direction(from)
   var lowest: Spot? = none
   for direction in Direction.all {
     next = from.toward(direction) else continue
@@ -59,11 +64,31 @@ spec fn Ground.can_flow(self, from: Spot, to: Spot, covered: [Spot]) -> Bool {
   are_neighbors(from, to) and @at(to).height() < @at(from).height() and not covered.has(to)
 }
 
+spec fn Ground.is_steepest_way(self, from: Spot, to: Spot, covered: [Spot]) -> Bool {
+  @can_flow(from, to, covered) and every other: Spot {
+    not @can_flow(from, other, covered) or @at(to).height() <= @at(other).height()
+  }
+}
+
+spec fn Ground.holds_mud(self, spot: Spot, covered: [Spot]) -> Bool {
+  every to: Spot { not @can_flow(spot, to, covered) }
+}
+
 // The way that one unit of mud goes. It rolls over the spots in `passed`, and stops at `end`.
 pub data Flow { passed: List<Spot>, end: Spot }
 
+pub spec fn Flow.source(self) -> Spot { @passed.first() else @end }
+
+// Each spot of the course is the steepest way down from the one before.
+spec fn Ground.runs_downhill(self, course: [Spot], covered: [Spot]) -> Bool {
+  every i in 1..course.size { @is_steepest_way(course[i - 1], course[i], covered) }
+}
+
 pub fn Ground.flow_from(self, vent: Spot, covered: [Spot]) -> Flow {
-  claim @at(result.end).height() <= @at(vent).height()
+  claim result.source() == vent
+  claim @runs_downhill(result.passed + [result.end], covered)
+  claim @holds_mud(result.end, covered)
+  claim result.end == vent or @at(result.end).height() < @at(vent).height()
   claim result.end == vent or not covered.has(result.end)
 
   var passed = List<Spot>(), end = vent
@@ -86,10 +111,17 @@ pub fn Ground.pour(
   require not covered.has(vent)
   claim @mud() + deep_mud == (old self).mud() + old deep_mud + units
   claim @spares(old self, covered)
-  claim every i in 0..spot_count { @tiles[i].mud >= (old @tiles)[i].mud }
+  claim @builds_on(old self)
+  claim result.size == units and every flow in result { flow.source() == vent }
+  claim @has_gained_only_from(result, old self)
+
+  // However much comes out, it piles up nowhere higher than the vent itself.
+  claim @has_risen_at_most_to(@at(vent).height(), old self)
 
   var flows = List<Flow>()
   for _ in 0..units {
+    invariant @has_risen_at_most_to(@at(vent).height(), old self)
+
     flow = @flow_from(vent, covered)
     edit tile = @tiles[flow.end.index()]
     if tile.surface() is :sinkhole {
@@ -103,6 +135,25 @@ pub fn Ground.pour(
   }
 
   flows
+}
+
+// The rock is as it was, and no mud that had settled has moved.
+pub spec fn Ground.builds_on(self, before: Ground) -> Bool {
+  every i in 0..spot_count {
+    @tiles[i].rock == before.tiles[i].rock and @tiles[i].mud >= before.tiles[i].mud
+  }
+}
+
+pub spec fn Ground.has_gained_only_from(self, flows: [Flow], before: Ground) -> Bool {
+  every spot: Spot {
+    @at(spot).mud == before.at(spot).mud or any flow in flows { flow.end == spot }
+  }
+}
+
+spec fn Ground.has_risen_at_most_to(self, height: Int, before: Ground) -> Bool {
+  every i in 0..spot_count {
+    @tiles[i].mud == before.tiles[i].mud or @tiles[i].height() <= height
+  }
 }
 
 // No mud has landed on these spots since `before`, and they're no wetter.

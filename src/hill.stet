@@ -14,6 +14,8 @@ pub type Hill {
   claim every method { @total_mud() == (old self).total_mud() }
   // The plumbing never changes.
   claim every method { @has_same_plumbing(old self) }
+  // Mud stays where it settles.
+  claim every method { @ground.builds_on(old @ground) }
 
 pub spec fn Hill.total_mud(self) -> Int {
   @deep_mud + @chambers.sum(chamber => chamber.mud) + @ground.mud()
@@ -43,6 +45,12 @@ pub fn Hill.is_spent(self) -> Bool {
 pub fn Hill.take_turn(edit self, covered: [Spot]) {
   claim @follows_from(old self, covered)
   claim @ground.spares(old @ground, covered)
+
+  // Mud only reaches the surface through a vent that erupts.
+  claim @ground.has_gained_only_from(@flows, old @ground)
+  claim every flow in @flows {
+    any chamber in @chambers { chamber.erupts_at(flow.source()) }
+  }
 
   @ground.dry()
   @flows.clear()
