@@ -14,12 +14,17 @@ pub type Attempt {
   // The actions that each restart threw away, so that a restart can be undone too.
   abandoned: List<List<Action>> = [],
 }
+  // Undo and restart replace the game, so Game's own claims don't cover them.
+  claim @game.could_follow(@start)
+  claim every method { identical(@start, old @start) }
 
 pub fn Attempt.new(start: Game) -> Attempt {
   Attempt { start, game: start, rhythms: Rhythms.new(start), links: Links.new() }
 }
 
 pub fn Attempt.play(edit self, action: Action) {
+  claim if fails { identical(self, old self) }
+
   @game.play(action)
   @actions.push(action)
   @rhythms.observe(@game)

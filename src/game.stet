@@ -39,6 +39,15 @@ spec fn Game.stone_count(self) -> Int {
 
 spec fn Game.is_on_firm_ground(self) -> Bool { @hill.ground.at(@geologist).is_firm() }
 
+// What no number of turns can change.
+pub spec fn Game.could_follow(self, start: Game) -> Bool {
+  @hill.total_mud() == start.hill.total_mud()
+    and @hill.has_same_plumbing(start.hill)
+    and @stone_count() == start.stone_count()
+    and @notebook == start.notebook
+    and (@is_on_firm_ground() or not start.is_on_firm_ground())
+}
+
 pub fn Game.new(take layout: Layout) -> Game {
   Layout { hill, start, notebook, stones } = take layout
   Game { hill, geologist: start, notebook, stones }
