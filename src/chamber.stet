@@ -8,6 +8,8 @@ pub type Units = Size where it >= 1
 // A chamber takes in `inflow` units a turn, until it holds `capacity`.
 pub data Plumbing { capacity: Units, inflow: Units, vents: List<Vent> }
 
+pub fn Plumbing.has_vent(self, name: Char) -> Bool { @vents.any(vent => vent.name == name) }
+
 // As the chamber empties, it knocks under each of its vents that's covered.
 pub data Eruption { vent: Vent, units: Size, knocks: List<Vent> }
 

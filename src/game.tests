@@ -1,4 +1,4 @@
-import ./helpers { yard_after }
+import ./helpers { strip_game, yard_after }
 
 test "each obstacle gives its own reason" {
   expect yard_after("a") fails :edge
@@ -26,13 +26,6 @@ test "a stone keeps a vent shut after she has left" {
   ramp = Spot { column: 3, row: 1 }
   expect yard_after("wesdea").hill.ground.at(ramp).mud == 1
   expect yard_after("wesd.a").hill.ground.at(ramp).mud == 0
-}
-
-// A lake, but for this strip of tiles along its north edge. It has one vent, which is A.
-fn strip_game(tiles: Str) -> Game {
-  strip = tiles + " ~~".repeat(grid.columns - tiles.words().count())
-  lake = ("\n" + "~~ ".repeat(grid.columns)).repeat(grid.rows - 1)
-  Game.new(Layout.read(strip + lake, [layout.ChamberPlan { vents: "A", capacity: 1 }], 9))
 }
 
 test "she can reach all that's short of a cliff, water or a sinkhole" {

@@ -1,4 +1,5 @@
 import ./game { Action, Game }
+import ./grid
 import ./layout { ChamberPlan, Layout }
 
 // Everything is close to the start, so that a few random moves meet it all.
@@ -20,6 +21,15 @@ pub fn yard_game() -> Game {
   ]
 
   Game.new(Layout.read(yard, plans, 40))
+}
+
+// A lake, but for this strip of tiles along its north edge. `chambers` has a word for each, which
+// lists its vents.
+pub fn strip_game(tiles: Str, chambers: Str = "A") -> Game {
+  strip = tiles + " ~~".repeat(grid.columns - tiles.words().count())
+  lake = ("\n" + "~~ ".repeat(grid.columns)).repeat(grid.rows - 1)
+  plans = chambers.words().map(vents => ChamberPlan { vents, capacity: 1 })
+  Game.new(Layout.read(strip + lake, plans, 9))
 }
 
 // Moves are written as the keys that make them: w, a, s and d walk, e moves a stone, and . waits.

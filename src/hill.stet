@@ -14,6 +14,8 @@ pub type Hill {
   claim every method { @total_mud() == (old self).total_mud() }
   // The plumbing never changes.
   claim every method { @has_same_plumbing(old self) }
+  // Her notes know a vent only by its name.
+  claim has_distinct_names(@plumbing())
   // Mud stays where it settles.
   claim every method { @ground.builds_on(old @ground) }
 
@@ -32,7 +34,19 @@ pub spec fn Hill.has_vent_at(self, spot: Spot) -> Bool {
   }
 }
 
+pub fn Hill.plumbing(self) -> List<Plumbing> { @chambers.map(chamber => chamber.plumbing) }
+
+// No two chambers have a vent of the same name.
+pub fn has_distinct_names(plumbing: [Plumbing]) -> Bool {
+  every i in 0..plumbing.size {
+    every j in 0..plumbing.size {
+      i == j or plumbing[i].vents.all(vent => not plumbing[j].has_vent(vent.name))
+    }
+  }
+}
+
 pub fn Hill.new(take ground: Ground, plumbing: [Plumbing], deep_mud: Size) -> Hill {
+  if not has_distinct_names(plumbing) { panic("two chambers have a vent of the same name") }
   Hill { ground, chambers: plumbing.map(pipes => Chamber.new(pipes)), deep_mud }
 }
 

@@ -23,7 +23,7 @@ fn heading(title: Str) { ui.label(title, style: ink(chalk, bold: true)) }
 
 pub fn show(attempt: Attempt) {
   if attempt.game.is_won() {
-    notebook(attempt.game.hill.chambers.map(chamber => chamber.plumbing))
+    notebook(attempt.game.hill.plumbing())
   } else {
     field_notes(attempt.rhythms, attempt.links)
   }

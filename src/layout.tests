@@ -1,0 +1,36 @@
+import runtime
+import sim
+import tasks
+import ./helpers { strip_game }
+
+test "a map gives each tile's height, and where everything starts" {
+  game = strip_game("1* () 9! 2@ ~~ 3A 4*")
+  expect game.hill.ground.tiles[..7].map(tile => tile.rock) == [1, -1, 9, 2, 0, 3, 4]
+  expect game.geologist.index() == 3 and game.notebook.index() == 2
+  expect game.stones.map(stone => stone.index()) == [0, 6]
+}
+
+test "a plan lists its vents from the least resistant to the most" {
+  vents = strip_game("1A 1B 1C 1@ 1!", "CAB").hill.plumbing()[0].vents
+  expect vents.map(vent => (vent.name, vent.spot.index(), vent.resistance))
+    == [('C', 2, 0), ('A', 0, 1), ('B', 1, 2)]
+}
+
+// The message of the panic that a mistake causes.
+fn complaint(tiles: Str, chambers: Str) -> Text {
+  sim.allow_panics(1)
+  _ = tasks.isolated(() => strip_game(tiles, chambers)) catch _ {}
+  "{(runtime.last_stop() else panic("the map was accepted")).message}"
+}
+
+test "a mistake in a map or its plans stops the program" {
+  expect complaint("1@ 1! 1A\n", "A").contains("rows")
+  expect complaint("1@ 1! 1A 1", "A").contains("two characters")
+  expect complaint("1@ 1! xA", "A").contains("a digit")
+  expect complaint(each("1@ 1A", "1@ 1@ 1! 1A", "1@ 1!"), "A").contains("missing")
+  expect complaint("1@ 1! 1A 1B", each("A", "AB B")).contains("exactly one chamber")
+}
+
+test "two chambers can't share a name, even one that isn't a capital letter" {
+  expect complaint("1@ 1! 1A 1b", "Ab b").contains("the same name")
+}
