@@ -17,6 +17,9 @@ pub type Attempt {
   // Undo and restart replace the game, so Game's own claims don't cover them.
   claim @game.could_follow(@start)
   claim every method { identical(@start, old @start) }
+  // Her notes never link two vents that aren't connected, and never lose a link.
+  claim @links.are_true_of(@game.hill.plumbing())
+  claim every method { @links.includes(old @links) }
 
 pub fn Attempt.new(start: Game) -> Attempt {
   Attempt { start, game: start, rhythms: Rhythms.new(start), links: Links.new() }
@@ -24,6 +27,7 @@ pub fn Attempt.new(start: Game) -> Attempt {
 
 pub fn Attempt.play(edit self, action: Action) {
   claim if fails { identical(self, old self) }
+  claim if succeeds { @links.are_up_to_date(@game) }
 
   @game.play(action)
   @actions.push(action)

@@ -23,6 +23,11 @@ pub type Chamber {
   pub readonly eruption: Eruption? = none,
 }
   claim @mud <= @plumbing.capacity
+  // An eruption only involves the chamber's own vents.
+  claim if @eruption is some(eruption) {
+    @plumbing.vents.has(eruption.vent)
+      and every vent in eruption.knocks { @plumbing.vents.has(vent) }
+  }
 
 pub fn Chamber.new(take plumbing: Plumbing) -> Chamber { Chamber { plumbing } }
 
@@ -49,13 +54,16 @@ pub spec fn keeps_the_rules(before: Chamber, after: Chamber, covered: [Spot]) ->
 }
 
 // Only a full chamber erupts, and all of it comes out of the easiest open vent, which was already
-// bubbling.
+// bubbling. It knocks under just those of its vents that are covered.
 pub spec fn erupts_fairly(before: Chamber, after: Chamber, covered: [Spot]) -> Bool {
   eruption = after.eruption else return after.mud >= before.mud
   before.mud == before.plumbing.capacity
     and is_easiest_open(eruption.vent, before.plumbing, covered)
     and before.bubbling.has(eruption.vent)
     and eruption.units == before.mud
+    and (every vent in before.plumbing.vents {
+      eruption.knocks.has(vent) == covered.has(vent.spot)
+    })
     and after.mud == 0
     and after.bubbling.is_empty()
 }

@@ -1,3 +1,4 @@
+import ./attempt { Attempt }
 import ./game { Action }
 import ./helpers { actions, solutions }
 import ./hill { Hill }
@@ -34,4 +35,20 @@ test "and after straying from it" (choice: u8, followed: u8, strayed: List<Actio
     all[number].start(),
     actions(solutions[number]).first_items(followed) + strayed,
   )
+}
+
+test "on every hill, her notes only link vents that are in one plan" (
+  followed: u8,
+  strayed: List<Action>,
+) {
+  for number, level in all {
+    var attempt = Attempt.new(level.start())
+    for action in actions(solutions[number]).first_items(followed) + strayed {
+      attempt.play(action) catch _ {}
+    }
+
+    for group in attempt.links.groups {
+      expect level.chambers.any(plan => group.all(name => plan.vents.contains("{name}")))
+    }
+  }
 }
