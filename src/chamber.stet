@@ -23,6 +23,8 @@ pub type Chamber {
   pub readonly eruption: Eruption? = none,
 }
   claim @mud <= @plumbing.capacity
+  // Only a full chamber bubbles, and never on the turn that it erupts.
+  claim @bubbling.is_empty() or (@mud == @plumbing.capacity and @eruption is none)
   // An eruption only involves the chamber's own vents.
   claim if @eruption is some(eruption) {
     @plumbing.vents.has(eruption.vent)

@@ -1,5 +1,5 @@
 // The geologist's field notes: what each vent has been doing, and which are known to be connected.
-import ./chamber { Chamber, Plumbing, Vent }
+import ./chamber { Chamber, Plumbing, Vent, keeps_the_rules }
 import ./game { Game }
 import ./grid { Spot }
 import ./hill { has_distinct_names }
@@ -10,8 +10,21 @@ pub type Sign = quiet | covered | bubbling | rattling | erupting | knocking
 // All that can be seen of a vent from the surface.
 pub data Sighting { name: Char, spot: Spot, sign: Sign }
 
+spec fn sighting_of(vent: Vent, chamber: Chamber, game: Game) -> Sighting {
+  is_covered = vent.spot == game.geologist or game.stones.has(vent.spot)
+  Sighting { name: vent.name, spot: vent.spot, sign: sign_of(vent, chamber, is_covered) }
+}
+
+spec fn has_vents_of(seen: [Sighting], chamber: Chamber, game: Game) -> Bool {
+  every vent in chamber.plumbing.vents { seen.has(sighting_of(vent, chamber, game)) }
+}
+
 // These are sorted by name, so that their order doesn't give the plumbing away.
 pub fn sightings(game: Game) -> List<Sighting> {
+  claim every i in 1..result.size { result[i - 1].name <= result[i].name }
+  claim result.size == game.hill.chambers.sum(chamber => chamber.plumbing.vents.size)
+  claim every chamber in game.hill.chambers { has_vents_of(result, chamber, game) }
+
   covered = game.covered()
   var seen = List<Sighting>()
   for chamber in game.hill.chambers {
@@ -38,10 +51,33 @@ fn sign_of(vent: Vent, chamber: Chamber, is_covered: Bool) -> Sign {
   }
 }
 
+// A vent is shown erupting just when it does, and never without a warning on the turn before.
+pub proof fn eruptions_are_announced(
+  vent: Vent,
+  before: Chamber,
+  after: Chamber,
+  covered: [Spot],
+  was_covered: Bool,
+) {
+  require keeps_the_rules(before, after, covered)
+  claim (sign_of(vent, after, covered.has(vent.spot)) is :erupting)
+    == (after.eruption?.vent == vent)
+  claim if after.eruption?.vent == vent {
+    sign_of(vent, before, was_covered) is :bubbling | :rattling
+  }
+}
+
 pub const charted_turns = 20
 
 // Each vent's signs over the latest turns, oldest first.
 pub type Rhythms { pub readonly by_vent: Map<Char, List<Sign>> }
+  claim every _, signs in @by_vent { signs.size <= charted_turns }
+
+spec fn Rhythms.of(self, name: Char) -> [Sign] { @by_vent.get(name) else [] }
+
+spec fn signs_of(name: Char, seen: [Sighting]) -> [Sign] {
+  seen.filter(sighting => sighting.name == name).map(sighting => sighting.sign)
+}
 
 pub fn Rhythms.new(game: Game) -> Rhythms {
   var rhythms = Rhythms { by_vent: Map() }
@@ -50,7 +86,17 @@ pub fn Rhythms.new(game: Game) -> Rhythms {
 }
 
 pub fn Rhythms.observe(edit self, game: Game) {
-  for sighting in sightings(game) {
+  // The new sign goes last, and only the oldest makes way for it.
+  claim every name: Char {
+    @of(name) == ((old self).of(name) + signs_of(name, sightings(game))).last_items(charted_turns)
+  }
+
+  seen = sightings(game)
+  for i, sighting in seen {
+    invariant every name: Char {
+      @of(name) == ((old self).of(name) + signs_of(name, seen[..i])).last_items(charted_turns)
+    }
+
     edit signs = @by_vent.get_or_insert(sighting.name, [])
     signs.push(sighting.sign)
     if signs.size > charted_turns { signs.remove(0) }

@@ -53,3 +53,9 @@ test "a vent is always seen to bubble on the turn before it erupts" (moves: List
     }
   }
 }
+
+test "a full chart has the latest twenty turns, in order" {
+  (rhythms, _) = notes_after(".".repeat(25))
+  beat: List<Sign> = [:bubbling, :erupting, :quiet]
+  expect rhythms.by_vent.get('A') == List.filled(7, beat).join([])[1..]
+}
