@@ -1,4 +1,5 @@
-import ./helpers { yard_after }
+import ./helpers { actions, solutions, strip_game, yard_after }
+import ./levels
 
 // The part of the yard in which things happen.
 fn corner(game: Game) -> Text {
@@ -31,4 +32,91 @@ test "a vent doesn't hide a height of two digits" {
   draw_height(edit frame, spot, Tile { rock: 9, mud: 3 }, true)
   draw_vent(edit frame, Sighting { name: 'A', spot, sign: :quiet }, 0)
   expect frame.text().contains("12") and frame.text().contains("A")
+}
+
+test "a cliff is drawn wherever land drops by more than one level" {
+  var frame = Frame.new((20, 10))
+  draw(edit frame, yard_after(""), 0)
+  expect frame.text().lines()[4..].join("\n") == """
+     ● 1 ·C2   1   1▌  3
+                    ▌
+     ~   ·D3▌·E1╭──╮   3
+     ~      ▌   ╰──╯
+    ~    ~     1   1▌  3
+      ~  ~  ▂▂▂▂▂▂▂▂▌
+    """
+}
+
+test "an arrow shows each step of a flow" {
+  (direction, expected) = each((Direction.north, "↑"), (:east, "→"), (:south, "↓"), (:west, "←"))
+  from = Spot { column: 2, row: 2 }
+  middle = try from.toward(direction)
+  var frame = Frame.new((width, height))
+  flow = Flow { passed: [from, middle], end: try middle.toward(direction) }
+  draw_flow(edit frame, flow, yard_after("").hill.ground)
+  expect frame.text().words().list() == [expected, expected]
+}
+
+data Cell { symbol: Char, color: Color }
+data Picture { rows: List<List<Cell>> }
+
+fn Picture.of(game: Game) -> Picture {
+  var frame = Frame.new((width, height))
+  draw(edit frame, game, 0)
+  Picture { rows: frame.runs().map(runs => runs.flat_map(cells_of)) }
+}
+
+fn cells_of(run: tui.Run) -> List<Cell> {
+  run.text.char_list().map(symbol => Cell { symbol, color: run.style.color })
+}
+
+fn Picture.cell(self, spot: Spot, across: Int, down: Int = 0) -> Cell {
+  @rows[spot.row * 2 + down][spot.column * 4 + across]
+}
+
+test "a height is white only if she can walk there" {
+  picture = Picture.of(strip_game("1A 3. 1@ 2. 3. ~~ 3!"))
+  for column in 0..grid.columns {
+    expect (picture.cell(Spot { column, row: 0 }, 3).color == palette.chalk) == (column is 2..=4)
+  }
+}
+
+fn Picture.check_tile(self, spot: Spot, game: Game, is_reachable: Bool) {
+  tile = game.hill.ground.at(spot)
+  digit = @cell(spot, 3)
+  if tile.height() > 0 {
+    expect "{digit.symbol}" == "{tile.height()}"
+  } else {
+    expect not digit.symbol.is_digit()
+  }
+
+  expect (digit.color == palette.chalk) == is_reachable
+
+  // She hides the notebook or a stone that she's standing on.
+  marker = @cell(spot, 1).symbol
+  expect (marker == '@') == (spot == game.geologist)
+  expect (marker == '≡') == (spot == game.notebook and spot != game.geologist)
+  expect (marker == '●') == (game.stones.has(spot) and spot != game.geologist)
+}
+
+test "the map matches the game, on every turn of every solution" {
+  number = each(0..solutions.size)
+  var game = levels.all[number].start()
+  for action in actions(solutions[number]) {
+    game.play(action)
+    picture = Picture.of(game)
+    reachable = game.reachable()
+    for row in 0..grid.rows {
+      for column in 0..grid.columns {
+        spot = Spot { column, row }
+        picture.check_tile(spot, game, reachable.has(spot))
+      }
+    }
+
+    for vent in notes.sightings(game) {
+      expect picture.cell(vent.spot, 2).symbol == vent.name
+      expect (picture.cell(vent.spot, 1).symbol == '°') == (vent.sign is :bubbling)
+      expect (picture.cell(vent.spot, 1).symbol == '▲') == (vent.sign is :erupting)
+    }
+  }
 }
