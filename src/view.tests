@@ -1,11 +1,22 @@
 import ./helpers { solutions }
+import ./levels
+
+// The program, on a screen with no terminal.
+data Player { app: App, session: ui.Session }
+
+fn Player.new(size: (Int, Int) = (80, 24)) -> Player {
+  Player { app: App.new(), session: ui.Session.new(size) }
+}
+
+fn Player.press(edit self, keys: Str) -> tui.Frame {
+  @session.send_keys(keys)
+  @session.render((edit provider) => with ui.View = edit provider { show(edit @app) })
+}
 
 // Returns the text on the screen after these keys are typed.
 fn screen_from_menu(keys: Str, size: (Int, Int) = (80, 24)) -> Text {
-  var app = App.new(), session = ui.Session.new(size)
-  session.send_keys(keys)
-  frame = session.render((edit provider) => with ui.View = edit provider { show(edit app) })
-  frame.text()
+  var player = Player.new(size)
+  player.press(keys).text()
 }
 
 // The same, starting on the first hill.
@@ -22,10 +33,56 @@ test "a refused move takes no turn, and says why until the next one" {
   expect screen_after("a ") == screen_after(".")
 }
 
-test "U undoes, R restarts and T gives a tip" {
-  expect screen_after("ddu") == screen_after("d")
-  expect screen_after("ddr") == screen_after("")
+test "U and Backspace undo a turn, a restart or a win" {
+  undo = each("u", "\x7f")
+  expect screen_after("dd{undo}") == screen_after("d")
+  expect screen_after("ddr{undo}") == screen_after("dd")
+  expect screen_after("{solutions[0]}{undo}").contains(each("Turn 20", "Rhythms"))
+}
+
+test "R restarts" { expect screen_after("ddr") == screen_after("") }
+
+test "T gives this hill's tip" {
   expect screen_after("t").contains("Stand on A")
+  expect screen_from_menu("4t").contains("Dam the gully")
+}
+
+test "a tip lasts until she moves, undoes, restarts or leaves" {
+  keys = each("d", "u", "r", "q1", "q2")
+  expect screen_after("dt{keys}") == screen_after("d{keys}")
+}
+
+test "Enter leaves a hill only after a win" { expect screen_after("dd\r") == screen_after("dd") }
+
+test "Q and Escape go to the menu, and from there only Q quits" {
+  var player = Player.new()
+  _ = player.press("1")
+  player.session.send_event(:key(each(Key.char('q'), :escape), :plain))
+  expect player.press("").text() == screen_from_menu("")
+  player.session.send_event(:key(:escape, :plain))
+  _ = player.press("")
+  expect not player.session.has_quit()
+  _ = player.press("q")
+  expect player.session.has_quit()
+}
+
+// The top line of the second hill's screen, with single spaces.
+fn status_after(keys: Str) -> Text {
+  screen_from_menu("2{keys}").lines()[0].words().list().join(" ")
+}
+
+test status_after {
+  ""       => "2. Scalding Creek Deep mud 50 Turn 0 (par 35)"
+  "dd"     => "2. Scalding Creek ● underfoot Deep mud 48 Turn 2 (par 35)"
+  "dde"    => "2. Scalding Creek ● in hand Deep mud 47 Turn 3 (par 35)"
+  "ddew"   => "2. Scalding Creek ● in hand Deep mud 46 Turn 4 (par 35)"
+  "ddewe"  => "2. Scalding Creek ● underfoot Deep mud 45 Turn 5 (par 35)"
+  "ddewes" => "2. Scalding Creek Deep mud 50 Turn 6 (par 35)"
+}
+
+test "the screen tells what the vents have just done" {
+  expect screen_after("wddd").contains("B is bubbling.")
+  expect screen_after("wddd.").contains("B hiccups 4 mud, and A knocks under your boots!")
 }
 
 test "it says when the mud has run out" {
@@ -35,6 +92,19 @@ test "it says when the mud has run out" {
 test "it says when she's hemmed in" {
   // She caps B, dams the gully herself, and the mud piles up around her.
   expect screen_from_menu("4dsedsdeawwwwwdddddsa" + ".".repeat(12)).contains("hemmed in")
+}
+
+test "it gives neither warning while she has mud and room" {
+  screen = screen_after("wddd......")
+  expect screen.contains("behind that cliff") and not screen.contains(each("hemmed in", "run out"))
+}
+
+test "a small window takes no key but Q" {
+  var player = Player.new((79, 24))
+  _ = player.press("1dd")
+  expect player.app == App.new() and not player.session.has_quit()
+  _ = player.press("q")
+  expect player.session.has_quit()
 }
 
 test "a small window asks for more room" {
@@ -51,6 +121,49 @@ test "the notebook shows the plumbing, but only after a win" {
   expect screen_after(solutions[0]).contains(each("A → B", "holds 4, gains 1", "right on par"))
 }
 
+// The lines of the panel beside the map, without the blank ones.
+fn panel(screen: Str) -> List<Text> {
+  lines = screen.lines()[1..=map_view.height].map(line => {
+    cells = line.pad_end(80).char_list()[1 + map_view.width..]
+    "{cells.map(cell => "{cell}").join("").trim()}"
+  })
+
+  lines.filter(line => not line.is_empty())
+}
+
+test "the chart has a mark for each sign, with the newest under the word now" {
+  expect panel(screen_after(".wddd..")) == [
+    "Rhythms            now",
+    "A             ····oø!_",
+    "B             ·····o▲·",
+    "Connected",
+    "A══B",
+  ]
+}
+
+test "the notebook lists each chamber's vents from the least resistant to the most" {
+  expect panel(screen_from_menu("6" + solutions[5])) == [
+    "Your notebook says",
+    "B",
+    "╚═(≈≈)",
+    "holds 6, gains 2 a turn",
+    "D → A → C",
+    "╚═══╩═══╩═(≈≈)",
+    "holds 5, gains 1 a turn",
+  ]
+}
+
+test "every hill's notebook has all of its plans" {
+  number = each(0..solutions.size)
+  lines = panel(screen_from_menu("{number + 1}{solutions[number]}"))
+  plans = levels.all[number].chambers
+  expect lines.size == 1 + 3 * plans.size
+  for i, plan in plans {
+    expect lines[3 * i + 1].replace(" → ", "") == plan.vents
+    expect lines[3 * i + 3] == "holds {plan.capacity}, gains {plan.inflow} a turn"
+  }
+}
+
 test "winning each hill leads to the next, and the last to the scores" {
   scores = screen_after(solutions.join("\r") + "\r")
   for keys in solutions {
@@ -61,6 +174,16 @@ test "winning each hill leads to the next, and the last to the scores" {
 test "the menu stops at its ends, and takes a hill's number" {
   expect screen_from_menu("w089") == screen_from_menu("")
   expect screen_from_menu("sssssssss\r") == screen_from_menu("7")
+}
+
+test "the menu points at the chosen hill, and Space opens it too" {
+  expect screen_from_menu("ssw").contains("@ 2. Scalding Creek")
+  expect screen_from_menu("ssw ") == screen_from_menu("2")
+}
+
+test "the menu shows her own score, for just the hills that she has won" {
+  menu = screen_after("{solutions[0].replace("......", ".......")}q")
+  expect menu.contains("par 21   won in 22") and menu.count("won in") == 1
 }
 
 test "a hill is kept as she left it, unless it was won" {
@@ -76,11 +199,9 @@ test "the key that closes the guide does nothing else" {
 // The library ends whatever doesn't fit in an ellipsis.
 test "everything fits on 80 by 24, on every turn of every solution" {
   number = each(0..solutions.size)
-  var app = App.new(), session = ui.Session.new((80, 24))
+  var player = Player.new()
   for key in "??{number + 1}t{solutions[number]}q".chars {
-    session.send_event(:key(:char(key), :plain))
-    frame = session.render((edit provider) => with ui.View = edit provider { show(edit app) })
-    expect not frame.text().contains("…")
+    expect not player.press("{key}").text().contains("…")
   }
 }
 
