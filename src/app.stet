@@ -1,7 +1,7 @@
 // The state of the interface, and what the player can do to it.
 import ./attempt { Attempt }
 import ./game { Action, Refusal }
-import ./levels
+import ./levels { Level }
 
 pub type LevelIndex = Size where it < levels.all.size
 
@@ -13,17 +13,21 @@ pub type Page = menu | hill
 pub type App {
   pub page: Page = :menu,
   pub is_reading_guide: Bool = false,
+  // The screen reads these and not `levels.all`, so that a test can change the plumbing behind it.
+  pub readonly levels: List<Level>,
   // There's one for each level, so leaving a hill loses nothing.
   pub readonly attempts: List<Attempt>,
   pub readonly chosen: LevelIndex = 0,
   pub readonly notice: Notice? = none,
 }
 
-pub fn App.new() -> App {
-  App { attempts: levels.all.map(level => Attempt.new(level.start())) }
+pub fn App.new(hills: [Level] = levels.all) -> App {
+  require hills.size == levels.all.size
+
+  App { levels: hills, attempts: hills.map(level => Attempt.new(level.start())) }
 }
 
-pub fn App.level(self) -> levels.Level { levels.all[@chosen] }
+pub fn App.level(self) -> read Level { @levels[@chosen] }
 pub fn App.attempt(self) -> read Attempt { @attempts[@chosen] }
 
 // Selects a level, if there is one at that index.

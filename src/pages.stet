@@ -2,7 +2,6 @@
 import extra/term_ui as ui
 import extra/tui { Run, Style }
 import ./app { App }
-import ./levels
 import ./notes_view { mark }
 import ./palette { badge, chalk, ember, gold, ink, pencil, sky }
 
@@ -48,7 +47,7 @@ pub fn menu(app: App, beat: Size) {
   ui.label("You've left your notebook on the far side of a mud volcano. Again.", align: :center)
   ui.label("")
   ui.label("")
-  for i, level in levels.all {
+  for i, level in app.levels {
     record = if app.attempts[i].fewest_turns is some(turns) { "won in {turns}" } else { "" }
     (pointer, style) = if i == app.chosen { ("@", badge(sky)) } else { (" ", ink(chalk)) }
     text = " {pointer} {i + 1}. {level.name.pad_end(20)} par {level.par}   {record.pad_end(11)}"

@@ -27,6 +27,12 @@ pub fn show(edit app: App) {
 }
 
 fn show_page(app: App) {
+  // The notebook is only opened once she has reached it, and only at this hill's plumbing.
+  claim before notes_view.notebook(plumbing) {
+    game = app.attempt().game
+    game.geologist == game.notebook and plumbing == game.hill.plumbing()
+  }
+
   _ = ui.every("animation", beat_length)
   beat = ui.elapsed().ms() / beat_length.ms()
   match app.page {

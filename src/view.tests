@@ -1,17 +1,6 @@
 import ./helpers { solutions }
 import ./levels
-
-// The program, on a screen with no terminal.
-data Player { app: App, session: ui.Session }
-
-fn Player.new(size: (Int, Int) = (80, 24)) -> Player {
-  Player { app: App.new(), session: ui.Session.new(size) }
-}
-
-fn Player.press(edit self, keys: Str) -> tui.Frame {
-  @session.send_keys(keys)
-  @session.render((edit provider) => with ui.View = edit provider { show(edit @app) })
-}
+import ./player { Player }
 
 // Returns the text on the screen after these keys are typed.
 fn screen_from_menu(keys: Str, size: (Int, Int) = (80, 24)) -> Text {
