@@ -60,6 +60,11 @@ pub fn Hill.take_turn(edit self, covered: [Spot]) {
   claim @follows_from(old self, covered)
   claim @ground.spares(old @ground, covered)
 
+  // She's never told that the mud has run out while something could still erupt.
+  claim if (old self).is_spent() {
+    @is_spent() and @chambers.all(chamber => chamber.eruption is none)
+  }
+
   // Mud only reaches the surface through a vent that erupts.
   claim @ground.has_gained_only_from(@flows, old @ground)
   claim every flow in @flows {

@@ -1,5 +1,7 @@
 import ./attempt { Attempt }
 import ./game { Action }
+import ./grid { Direction, Spot }
+import ./ground { Ground }
 import ./helpers { actions, solutions }
 import ./hill { Hill }
 import ./model
@@ -22,6 +24,33 @@ test "waiting never opens a way to the notebook" {
     if earlier.has(game.hill) { break }
     earlier.push(game.hill)
   }
+}
+
+// Where she could be after one more step or wait, if she's at any of these spots.
+fn within_a_step(spots: Set<Spot>, terrain: Ground) -> Set<Spot> {
+  var next = copy spots
+  for from in spots {
+    for direction in Direction.all {
+      to = from.toward(direction) else continue
+      if terrain.at(to).is_firm() and not terrain.is_cliff(from, to) { next.add(to) }
+    }
+  }
+
+  next
+}
+
+// A way could open a piece at a time, and never be whole on any one turn.
+test "nor does any timing of her steps, if she leaves the mud alone" {
+  game = all[each(0..all.size)].start()
+  var hill = game.hill, spots = Set.of([game.geologist]), earlier = List<(Hill, Set<Spot>)>()
+  while not earlier.has((hill, spots)) {
+    earlier.push((hill, spots))
+    spots = within_a_step(spots, hill.ground)
+    expect not spots.has(game.notebook)
+    hill.take_turn(game.stones)
+  }
+
+  expect spots.size > 20  // A search that never left the start would show nothing.
 }
 
 test "every hill agrees with the model, on its solution" {
