@@ -92,6 +92,13 @@ fn Picture.check_tile(self, spot: Spot, game: Game, is_reachable: Bool) {
 
   expect (digit.color == palette.chalk) == is_reachable
 
+  // A cliff along the south edge hides the texture.
+  texture = @cell(spot, 2, 1).symbol
+  if texture != '▂' {
+    expect (texture == '≈') == (tile.wet_turns > 0)
+    expect (texture == '·') == (tile.mud > 0 and tile.wet_turns == 0)
+  }
+
   // She hides the notebook or a stone that she's standing on.
   marker = @cell(spot, 1).symbol
   expect (marker == '@') == (spot == game.geologist)

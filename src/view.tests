@@ -72,6 +72,7 @@ test status_after {
 test "the screen tells what the vents have just done" {
   expect screen_after("wddd").contains("B is bubbling.")
   expect screen_after("wddd.").contains("B hiccups 4 mud, and A knocks under your boots!")
+  expect screen_from_menu("4....").contains("B belches 6 mud.")
 }
 
 test "it says when the mud has run out" {
@@ -130,6 +131,49 @@ test "the chart has a mark for each sign, with the newest under the word now" {
   ]
 }
 
+test "a step from the last notebook, the screen has all that she has learned, and no more" {
+  screen = screen_from_menu("7" + solutions[6].trim_suffix("d"))
+  expect screen.lines().map(line => line.trim_end()).join("\n") == """
+     7. The Hiccuping Hill                          Deep mud 127   Turn 67 (par 68)
+        1╭──╮   1   2▌  4   4╭──╮   4▌  7   8   7 ~  ~     Rhythms            now
+         ╰──╯     ·· ▌       ╰──╯    ▌            ~    ~   A ····················
+        1 ·A2   2   3   4   4 ●D5   5▌  7▌  9▌  7~    ~    B ····················
+              ··  ··              ·· ▌   ▌   ▌     ~  ~    C ··o▲···o▲···o▲···o▲·
+        1   1   2 ·B3   4   4   5 ·E6   7   8▌  6   5   4  D __!______!______!___
+              ··  ··          ··  ··         ▌             E ···_················
+        1   1   1   2▌  4   4   4   5▌  7   7   6╭──╮ °H3  F !___!___!___!___!___
+                  ·· ▙▂▂▂         ·· ▌       ▂▂▂▂╰──╯      G ·o▲·····o▲·····o▲···
+        1   1   1   1   1▌  4   4   4▌  7   7▌·J2   2   2  H ▲··o▲··o▲··_!··o▲··o
+                         ▌           ▌       ▌             J ···········o▲··_····
+        1   1   1   1   1▌  4   4 ●F5▌  7  ~    1   1 ~
+                         ▌           ▌   ~    ··  ··  ~    Connected
+        1   1 ·C2   1   1▌  4   4╭──╮  ~  ~     1 ~    ~   A══B══C
+                         ▌       ╰──╯~    ~   ··  ~  ~     D══E══G
+      ~     1╭──╮   1╭──╮ ·G5   4   4 ~  ~      1 @ 1 ≡≡2  F══H══J
+      ~      ╰──╯    ╰──╯             ~    ~
+
+     H is bubbling.
+
+     Three chambers, two cliffs and a crater lake. Don't leave a stone behind once
+     its work is done.
+
+     ←↑↓→ walk  Space wait  E stone  U undo  R restart  T tip  ? guide  Q menu
+    """
+}
+
+test "a win gives her score against par, and the keys for going on" {
+  screen = screen_after(solutions[0].replace("......", "......."))
+  expect screen.contains(each("22 turns, 1 over par", "Enter go on"))
+}
+
+test "the bubbles move as time passes, but the game doesn't" {
+  var player = Player.new()
+  expect player.press("1wddd").text().contains("°B")
+  before = player.app
+  player.session.advance(10.5s)
+  expect player.press("").text().contains("OB") and player.app == before
+}
+
 test "the notebook lists each chamber's vents from the least resistant to the most" {
   expect panel(screen_from_menu("6" + solutions[5])) == [
     "Your notebook says",
@@ -167,6 +211,7 @@ test "the menu stops at its ends, and takes a hill's number" {
 
 test "the menu points at the chosen hill, and Space opens it too" {
   expect screen_from_menu("ssw").contains("@ 2. Scalding Creek")
+  expect screen_from_menu(each("sa", "sd")) == screen_from_menu("s")
   expect screen_from_menu("ssw ") == screen_from_menu("2")
 }
 
