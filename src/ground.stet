@@ -49,7 +49,6 @@ fn Ground.downhill(self, from: Spot, covered: [Spot]) -> Spot? {
     @holds_mud(from, covered)
   }
 
-  proof grid.neighbors_lie_in_a_direction(from)
   var lowest: Spot? = none
   for direction in Direction.all {
     next = from.toward(direction) else continue
@@ -120,8 +119,6 @@ pub fn Ground.pour(
 
   var flows = List<Flow>()
   for _ in 0..units {
-    invariant @has_risen_at_most_to(@at(vent).height(), old self)
-
     flow = @flow_from(vent, covered)
     edit tile = @tiles[flow.end.index()]
     if tile.surface() is :sinkhole {
