@@ -19,6 +19,10 @@
 5. Mud only flows downhill, and never lands on the geologist or on a stone.
 6. Her notes never link two vents that aren't connected.
 7. Every hill can be won, and none by just waiting.
+8. Until she wins, the screen tells her no more of the plumbing than this: the ground, where mud has
+   just run, which vents bubble, erupt and knock together, how much comes out, how much deep mud is
+   left, and whether the hill has run out. A hill's introduction and tip may say more.
+9. No two chambers of a hill have a vent of the same name.
 
 ## Other rules that a player would notice
 - In a turn she acts first, then mud dries, and then each chamber either erupts or fills.

@@ -1,6 +1,7 @@
 // A player's time on one hill: the game so far, the notes on it, and the way back.
 import ./game { Action, Game }
-import ./notes { Links, Rhythms }
+import ./links { Links }
+import ./notes { Rhythms }
 
 pub type Attempt {
   start: Game,

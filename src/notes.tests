@@ -1,5 +1,6 @@
 import ./game { Action }
 import ./helpers { actions, yard_game }
+import ./links { Links }
 
 fn notes_after(keys: Str) -> (Rhythms, Links) {
   var game = yard_game(), rhythms = Rhythms.new(game), links = Links.new()
@@ -24,23 +25,6 @@ test "watching fills the chart, but gives no link away" {
   expect rhythms.by_vent.keys() == ['A', 'B', 'C', 'D', 'E']
   expect rhythms.by_vent.values().all(signs => signs.size == charted_turns)
   expect links.groups.is_empty()
-}
-
-test "a link between two groups merges them" {
-  var links = Links.new()
-  for (a, b) in [('F', 'E'), ('A', 'D'), ('C', 'B'), ('D', 'B')] { links.join(a, b) }
-  expect links.groups == [['A', 'B', 'C', 'D'], ['E', 'F']]
-}
-
-test "the notes never link vents of different chambers" (moves: List<Action>) {
-  var game = yard_game(), links = Links.new()
-  for action in moves {
-    game.play(action) catch _ { continue }
-    links.observe(game)
-    for group in links.groups {
-      expect group.all(name => name is 'A' | 'B') or group.all(name => name is 'C' | 'D' | 'E')
-    }
-  }
 }
 
 test "a vent is always seen to bubble on the turn before it erupts" (moves: List<Action>) {

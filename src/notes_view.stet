@@ -3,7 +3,8 @@ import extra/term_ui as ui
 import extra/tui { Run }
 import ./attempt { Attempt }
 import ./chamber { Plumbing }
-import ./notes { Links, Rhythms, Sign }
+import ./links { Links }
+import ./notes { Rhythms, Sign }
 import ./palette { chalk, gold, ink, pencil, sky }
 
 table symbol(sign: Sign) -> Str {
