@@ -61,7 +61,7 @@ fn draw_tile(edit frame: Frame, spot: Spot, tile: Tile, beat: Size) {
     :water => (ripples[wave % ripples.size], ripples[(wave + 2) % ripples.size], palette.ripple)
     :rock => ("    ", "    ", palette.night)
     :wet_mud => ("≈≈≈≈", "≈≈≈≈", palette.ember)
-    :dry_mud => ("    ", " ·· ", palette.wet_mud)
+    :dry_mud => ("    ", " ·· ", palette.night)
   }
 
   put(edit frame, spot, (0, 0), upper, style_on(tile, color))

@@ -58,7 +58,7 @@ pub fn menu(app: App, beat: Size) {
 const geologist = Run { text: "@", style: badge(sky) }
 const notebook = Run { text: "≡≡", style: badge(gold) }
 const wet_mud = Style { color: ember, background: palette.wet_mud }
-const dry_mud = Style { color: palette.wet_mud, background: palette.dry_mud(3) }
+const dry_mud = Style { color: palette.night, background: palette.dry_mud(3) }
 const water = Style { color: palette.ripple, background: palette.water }
 
 const paragraphs: List<Text> = [

@@ -1,4 +1,5 @@
-// The game's colors. They only add emphasis, so it can be played without them.
+// The game's colors. They only add emphasis, so it can be played without them. A terminal may round
+// each to one of 16, so ink needs to be much lighter or darker than its background.
 import extra/tui { Color, Style }
 import ./notes { Sign }
 
@@ -9,7 +10,7 @@ pub const gold = Color.rgb(255, 214, 80)
 pub const ember = Color.rgb(255, 126, 56)
 pub const sky = Color.rgb(130, 226, 255)
 pub const water = Color.rgb(24, 72, 112)
-pub const ripple = Color.rgb(88, 152, 190)
+pub const ripple = Color.rgb(100, 170, 210)
 pub const wet_mud = Color.rgb(92, 44, 20)
 
 // Higher ground is paler.
