@@ -23,7 +23,7 @@ test "a refused move takes no turn, and says why until the next one" {
 }
 
 test "U and Backspace undo a turn, a restart or a win" {
-  undo = each("u", "\x7f")
+  undo = each("u", "\x7f", "\x08")
   expect screen_after("dd{undo}") == screen_after("d")
   expect screen_after("ddr{undo}") == screen_after("dd")
   expect screen_after("{solutions[0]}{undo}").contains(each("Turn 20", "Rhythms"))
