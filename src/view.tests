@@ -29,6 +29,22 @@ test "U and Backspace undo a turn, a restart or a win" {
   expect screen_after("{solutions[0]}{undo}").contains(each("Turn 20", "Rhythms"))
 }
 
+// The two ways in which terminals send each key that isn't a character.
+const spellings: List<(Text, Text)> = [
+  ("\x1b[A", "\x1bOA"),  // Up
+  ("\x1b[B", "\x1bOB"),  // Down
+  ("\x1b[C", "\x1bOC"),  // Right
+  ("\x1b[D", "\x1bOD"),  // Left
+  ("\r", "\x1bOM"),      // Enter
+  ("\x7f", "\x08"),      // Backspace
+]
+
+test "on every page, a key does the same however the terminal sends it" {
+  page = each("s", "?", "1dd", "1{solutions[0]}")
+  (usual, other) = spellings[each(0..spellings.size)]
+  expect screen_from_menu(page + other) == screen_from_menu(page + usual)
+}
+
 test "R restarts" { expect screen_after("ddr") == screen_after("") }
 
 test "T gives this hill's tip" {
