@@ -77,8 +77,13 @@ fn centered(page: fn()) {
 // Letters arrive in lower case. Keys such as Ctrl-C and Ctrl-Z are left to the library.
 fn on_key(handle: fn(Key)) {
   ui.intercept_keys(event => {
-    :key(key, :plain) = event else return false
-    handle(if key is :char(letter) { :char(letter.lower_ascii()) } else { key })
+    match event {
+      :key(:char(letter), :plain) => handle(:char(letter.lower_ascii()))
+      :key(key, :plain) => handle(key)
+      :key(:char('h'), :ctrl) => handle(:backspace)  // Some terminals send Backspace this way.
+      else => return false
+    }
+
     true
   })
 }
