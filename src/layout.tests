@@ -34,3 +34,9 @@ test "a mistake in a map or its plans stops the program" {
 test "two chambers can't share a name, even one that isn't a capital letter" {
   expect complaint("1@ 1! 1A 1b", "Ab b").contains("the same name")
 }
+
+test "a stray mark, a start in the water or a vent that's listed twice stops the program" {
+  expect complaint("1@ 1! 1A 1b", "A").contains("capital letter")
+  expect complaint("~@ 1! 1A", "A").contains("a digit")
+  expect complaint("1@ 1! 1A", "AA").contains("exactly one chamber")
+}
