@@ -1,7 +1,9 @@
 import runtime
 import sim
 import tasks
+import ./game { Game }
 import ./helpers { strip_game }
+import ./notes
 
 test "a map gives each tile's height, and where everything starts" {
   game = strip_game("1* () 9! 2@ ~~ 3A 4*")
@@ -39,4 +41,32 @@ test "a stray mark, a start in the water or a vent that's listed twice stops the
   expect complaint("1@ 1! 1A 1b", "A").contains("capital letter")
   expect complaint("~@ 1! 1A", "A").contains("a digit")
   expect complaint("1@ 1! 1A", "AA").contains("exactly one chamber")
+}
+
+// Writes a tile of a game's start back in the map's notation.
+fn notation_of(game: Game, spot: Spot) -> Text {
+  rock = game.hill.ground.at(spot).rock
+  if rock == ground.sinkhole_level { return "()" }
+  if rock == ground.water_level { return "~~" }
+  vent = notes.sightings(game).first_where(seen => seen.spot == spot)
+  "{rock}{vent?.name else if game.stones.has(spot) { '*' } else { '.' }}"
+}
+
+fn accepted(tiles: Str, chambers: Str) -> Game? {
+  sim.allow_panics(1)
+  tasks.isolated(() => some(strip_game(tiles, chambers))) catch _ { none }
+}
+
+test "a tile is either refused, or read as just what was written" {
+  symbols = "019~().*@!ABb#".char_list()
+  tile = "{symbols[each(0..symbols.size)]}{symbols[each(0..symbols.size)]}"
+  game = accepted("{tile} 1@ 1! 1A", if tile.ends_with("B") { "AB" } else { "A" })
+  if game is some(start) {
+    expect notation_of(start, Spot { column: 0, row: 0 }) == tile
+  }
+}
+
+test "plans are accepted just when they list each vent on the map once, and nothing else" {
+  plans = each("", "A", "B", "@", "*") + each("", " ") + each("A", "B") + each("", "A", " B", "!")
+  expect (accepted("1@ 1! 1* 1A 1B", plans) is not none) == (plans.replace(" ", "") is "AB" | "BA")
 }
