@@ -10,8 +10,9 @@ pub data Layout { hill: Hill, start: Spot, notebook: Spot, stones: List<Spot> }
 pub data ChamberPlan { vents: Text, capacity: Units, inflow: Units = 1 }
 
 // A map has two characters for each tile. `~~` is water and `()` is a sinkhole. Any other is a
-// height and a mark: `@` for the start, `!` for the notebook, `*` for a stone, a vent's letter,
-// or `.` for nothing. Maps are only written in the source, so a mistake in one is a panic.
+// height from 1 to 9 and a mark: `@` for the start, `!` for the notebook, `*` for a stone, a vent's
+// capital letter, or `.` for nothing. Maps are only written in the source, so a mistake in one is
+// a panic.
 pub fn Layout.read(map: Str, plans: [ChamberPlan], deep_mud: Size) -> Layout {
   var surface = Ground { tiles: [Tile { rock: 0 }; grid.spot_count] }
   var marks = Map<Char, List<Spot>>()
@@ -22,14 +23,14 @@ pub fn Layout.read(map: Str, plans: [ChamberPlan], deep_mud: Size) -> Layout {
     if cells.size != grid.columns { panic("row {row} has {cells.size} tiles") }
     for column in 0..grid.columns {
       spot = Spot { column, row }
-      [level, mark] = cells[column].char_list() else panic("a tile needs two characters")
-      surface.tiles[spot.index()].rock = rock_level(level)
+      (rock, mark) = read_tile(cells[column])
+      surface.tiles[spot.index()].rock = rock
       marks.get_or_insert(mark, []).push(spot)
     }
   }
 
   for mark, _ in marks {
-    if mark is 'A'..='Z' and plans.count(plan => plan.vents.contains("{mark}")) != 1 {
+    if is_vent(mark) and plans.sum(plan => plan.vents.count("{mark}")) != 1 {
       panic("each vent needs exactly one chamber")
     }
   }
@@ -42,12 +43,18 @@ pub fn Layout.read(map: Str, plans: [ChamberPlan], deep_mud: Size) -> Layout {
   }
 }
 
-fn rock_level(symbol: Char) -> RockLevel {
-  match symbol {
-    '(' => ground.sinkhole_level
-    '~' => ground.water_level
-    else => symbol.to_digit(10) else panic("a height has to be a digit")
+fn is_vent(mark: Char) -> Bool { mark is 'A'..='Z' }
+
+fn read_tile(tile: Str) -> (RockLevel, Char) {
+  if tile == "()" { return (ground.sinkhole_level, '.') }
+  if tile == "~~" { return (ground.water_level, '.') }
+  [digit, mark] = tile.char_list() else panic("a tile needs two characters")
+  if digit is not '1'..='9' { panic("a height has to be a digit from 1 to 9") }
+  if not is_vent(mark) and mark is not '.' | '@' | '!' | '*' {
+    panic("a mark has to be a capital letter, or one of . @ ! *")
   }
+
+  (Int(digit) - Int('0'), mark)
 }
 
 fn only_spot(marks: Map<Char, List<Spot>>, mark: Char) -> Spot {
@@ -58,6 +65,7 @@ fn only_spot(marks: Map<Char, List<Spot>>, mark: Char) -> Spot {
 fn ChamberPlan.plumbing(self, marks: Map<Char, List<Spot>>) -> Plumbing {
   var vents = List<Vent>()
   for resistance, name in @vents.char_list() {
+    if not is_vent(name) { panic("a plan can only list capital letters") }
     vents.push(Vent { name, spot: only_spot(marks, name), resistance })
   }
 

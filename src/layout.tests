@@ -18,11 +18,15 @@ test "a plan lists its vents from the least resistant to the most" {
     == [('C', 2, 0), ('A', 0, 1), ('B', 1, 2)]
 }
 
+fn accepted(tiles: Str, chambers: Str) -> Game? {
+  sim.allow_panics(1)
+  tasks.isolated(() => some(strip_game(tiles, chambers))) catch _ { none }
+}
+
 // The message of the panic that a mistake causes.
 fn complaint(tiles: Str, chambers: Str) -> Text {
-  sim.allow_panics(1)
-  _ = tasks.isolated(() => strip_game(tiles, chambers)) catch _ {}
-  "{(runtime.last_stop() else panic("the map was accepted")).message}"
+  expect accepted(tiles, chambers) is none
+  "{(runtime.last_stop() else panic("there was no panic")).message}"
 }
 
 test "a mistake in a map or its plans stops the program" {
@@ -34,7 +38,15 @@ test "a mistake in a map or its plans stops the program" {
 }
 
 test "two chambers can't share a name, even one that isn't a capital letter" {
-  expect complaint("1@ 1! 1A 1b", "Ab b").contains("the same name")
+  expect complaint("1@ 1! 1A 1b", "Ab b").contains("capital letter")
+
+  // A hill refuses that too, even if it didn't come from a map.
+  terrain = strip_game("1@ 1! 1A").hill.ground
+  vent = Vent { name: 'b', spot: Spot { column: 2, row: 0 }, resistance: 0 }
+  pipes = Plumbing { capacity: 1, inflow: 1, vents: [vent] }
+  sim.allow_panics(1)
+  _ = tasks.isolated(() => Hill.new(terrain, [pipes, pipes], 9)) catch _ {}
+  expect "{(try runtime.last_stop()).message}".contains("the same name")
 }
 
 test "a stray mark, a start in the water or a vent that's listed twice stops the program" {
@@ -50,11 +62,6 @@ fn notation_of(game: Game, spot: Spot) -> Text {
   if rock == ground.water_level { return "~~" }
   vent = notes.sightings(game).first_where(seen => seen.spot == spot)
   "{rock}{vent?.name else if game.stones.has(spot) { '*' } else { '.' }}"
-}
-
-fn accepted(tiles: Str, chambers: Str) -> Game? {
-  sim.allow_panics(1)
-  tasks.isolated(() => some(strip_game(tiles, chambers))) catch _ { none }
 }
 
 test "a tile is either refused, or read as just what was written" {
