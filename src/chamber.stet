@@ -53,6 +53,7 @@ pub spec fn keeps_the_rules(before: Chamber, after: Chamber, covered: [Spot]) ->
   after.plumbing == before.plumbing
     and erupts_fairly(before, after, covered)
     and never_stalls(before, after, covered)
+    and warns_truly(before, after, covered)
 }
 
 // Only a full chamber erupts, and all of it comes out of the easiest open vent, which was already
@@ -81,6 +82,19 @@ pub spec fn never_stalls(before: Chamber, after: Chamber, covered: [Spot]) -> Bo
       and after.bubbling == before.bubbling + [vent])
 }
 
+// Only the easiest open vent starts to bubble, and none stops until the chamber erupts.
+pub spec fn warns_truly(before: Chamber, after: Chamber, covered: [Spot]) -> Bool {
+  (every vent in after.bubbling {
+    before.bubbling.has(vent) or is_easiest_open(vent, before.plumbing, covered)
+  }) and (after.eruption is not none or every vent in before.bubbling { after.bubbling.has(vent) })
+}
+
+// Unless it has erupted, a chamber has gained its inflow, or as much as it had room for.
+pub spec fn fills_steadily(before: Chamber, after: Chamber) -> Bool {
+  after.eruption is not none
+    or after.mud == min(before.mud + before.plumbing.inflow, before.plumbing.capacity)
+}
+
 pub spec fn Chamber.erupted_units(self) -> Int { @eruption?.units else 0 }
 
 pub spec fn Chamber.erupts_at(self, spot: Spot) -> Bool {
@@ -91,6 +105,8 @@ pub spec fn Chamber.erupts_at(self, spot: Spot) -> Bool {
 pub fn Chamber.take_turn(edit self, edit deep_mud: Size, covered: [Spot]) {
   claim keeps_the_rules(old self, self, covered)
   claim deep_mud + @mud + @erupted_units() == old deep_mud + old @mud
+  claim deep_mud >= old deep_mud - @plumbing.inflow
+  claim if old deep_mud >= @plumbing.inflow { fills_steadily(old self, self) }
 
   @eruption = none
   outlet = @easiest_open_vent(covered)

@@ -1,5 +1,5 @@
 // A whole mud volcano: its surface, its chambers and the deep reservoir that feeds them.
-import ./chamber { Chamber, Plumbing, keeps_the_rules }
+import ./chamber { Chamber, Plumbing, fills_steadily, keeps_the_rules }
 import ./grid { Spot }
 import ./ground { Flow, Ground }
 
@@ -60,6 +60,11 @@ pub fn Hill.take_turn(edit self, covered: [Spot]) {
   claim @follows_from(old self, covered)
   claim @ground.spares(old @ground, covered)
 
+  // Every chamber fills with every turn, while there's enough deep mud for them all.
+  claim if old @deep_mud >= total_inflow(old @chambers) {
+    every i in 0..@chambers.size { fills_steadily((old @chambers)[i], @chambers[i]) }
+  }
+
   // She's never told that the mud has run out while something could still erupt.
   claim if (old self).is_spent() {
     @is_spent() and @chambers.all(chamber => chamber.eruption is none)
@@ -73,12 +78,21 @@ pub fn Hill.take_turn(edit self, covered: [Spot]) {
 
   @ground.dry()
   @flows.clear()
-  for edit chamber in @chambers {
+  for done, edit chamber in @chambers {
+    invariant @deep_mud >= old @deep_mud - total_inflow((old @chambers)[..done])
+    invariant if old @deep_mud >= total_inflow((old @chambers)[..done]) {
+      every i in 0..done { fills_steadily((old @chambers)[i], @chambers[i]) }
+    }
+
     chamber.take_turn(edit @deep_mud, covered)
     if chamber.eruption is some(eruption) {
       @flows.append(@ground.pour(eruption.vent.spot, eruption.units, covered, edit @deep_mud))
     }
   }
+}
+
+spec fn total_inflow(chambers: [Chamber]) -> Int {
+  chambers.sum(chamber => chamber.plumbing.inflow)
 }
 
 pub spec fn Hill.follows_from(self, before: Hill, covered: [Spot]) -> Bool {
