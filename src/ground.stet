@@ -113,6 +113,7 @@ pub fn Ground.pour(
   claim @builds_on(old self)
   claim result.size == units and every flow in result { flow.source() == vent }
   claim @has_gained_only_from(result, old self)
+  claim @has_received(result, old self)
 
   // However much comes out, it piles up nowhere higher than the vent itself.
   claim @has_risen_at_most_to(@at(vent).height(), old self)
@@ -144,6 +145,14 @@ pub spec fn Ground.builds_on(self, before: Ground) -> Bool {
 pub spec fn Ground.has_gained_only_from(self, flows: [Flow], before: Ground) -> Bool {
   every spot: Spot {
     @at(spot).mud == before.at(spot).mud or any flow in flows { flow.end == spot }
+  }
+}
+
+// Each unit lies where its flow ended, unless that's a sinkhole.
+pub spec fn Ground.has_received(self, flows: [Flow], before: Ground) -> Bool {
+  every spot: Spot {
+    landed = if before.at(spot).rock < 0 { 0 } else { flows.count(flow => flow.end == spot) }
+    @at(spot).mud == before.at(spot).mud + landed
   }
 }
 

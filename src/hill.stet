@@ -76,6 +76,10 @@ pub fn Hill.take_turn(edit self, covered: [Spot]) {
     any chamber in @chambers { chamber.erupts_at(flow.source()) }
   }
 
+  // All that erupts comes out, and each unit lands where its flow ends.
+  claim @flows.size == @chambers.sum(chamber => chamber.erupted_units())
+  claim @ground.has_received(@flows, old @ground)
+
   @ground.dry()
   @flows.clear()
   for done, edit chamber in @chambers {
