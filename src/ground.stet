@@ -83,10 +83,14 @@ spec fn Ground.runs_downhill(self, course: [Spot], covered: [Spot]) -> Bool {
   every i in 1..course.size { @is_steepest_way(course[i - 1], course[i], covered) }
 }
 
+// The flow takes the steepest way down, until there's none.
+spec fn Ground.is_route(self, flow: Flow, covered: [Spot]) -> Bool {
+  @runs_downhill(flow.passed + [flow.end], covered) and @holds_mud(flow.end, covered)
+}
+
 pub fn Ground.flow_from(self, vent: Spot, covered: [Spot]) -> Flow {
   claim result.source() == vent
-  claim @runs_downhill(result.passed + [result.end], covered)
-  claim @holds_mud(result.end, covered)
+  claim @is_route(result, covered)
   claim result.end == vent or @at(result.end).height() < @at(vent).height()
   claim result.end == vent or not covered.has(result.end)
 
@@ -114,13 +118,19 @@ pub fn Ground.pour(
   claim result.size == units and every flow in result { flow.source() == vent }
   claim @has_gained_only_from(result, old self)
   claim @has_received(result, old self)
+  claim (old self).guides(result, covered)
 
   // However much comes out, it piles up nowhere higher than the vent itself.
   claim @has_risen_at_most_to(@at(vent).height(), old self)
 
   var flows = List<Flow>()
   for _ in 0..units {
+    invariant @builds_on(old self) and @has_received(flows, old self)
+    invariant (old self).guides(flows, covered)
+
     flow = @flow_from(vent, covered)
+    prove @is_route(flow, covered)
+    prove (old self).leads_after(flows, flow, covered)
     edit tile = @tiles[flow.end.index()]
     if tile.surface() is :sinkhole {
       deep_mud += 1
@@ -154,6 +164,17 @@ pub spec fn Ground.has_received(self, flows: [Flow], before: Ground) -> Bool {
     landed = if before.at(spot).rock < 0 { 0 } else { flows.count(flow => flow.end == spot) }
     @at(spot).mud == before.at(spot).mud + landed
   }
+}
+
+// The flow is a route over this ground, as the earlier flows have left it.
+spec fn Ground.leads_after(self, earlier: [Flow], flow: Flow, covered: [Spot]) -> Bool {
+  any later: Ground {
+    later.builds_on(self) and later.has_received(earlier, self) and later.is_route(flow, covered)
+  }
+}
+
+spec fn Ground.guides(self, flows: [Flow], covered: [Spot]) -> Bool {
+  every i in 0..flows.size { @leads_after(flows[..i], flows[i], covered) }
 }
 
 spec fn Ground.has_risen_at_most_to(self, height: Int, before: Ground) -> Bool {
