@@ -177,6 +177,12 @@ pub fn Game.play(edit self, action: Action) {
     @geologist == old @geologist
   }
 
+  // A stone only moves when she picks it up or puts it down, and only at her feet.
+  claim if succeeds { (@is_carrying != old @is_carrying) == (action is :stone) }
+  claim every spot: Spot {
+    @stones.has(spot) == (old @stones).has(spot) or (action is :stone and spot == @geologist)
+  }
+
   claim if succeeds { @hill.follows_from(old @hill, @covered()) }
   claim if succeeds { @hill.ground.spares(old @hill.ground, @covered()) }
   claim @geologist == old @geologist or are_neighbors(old @geologist, @geologist)

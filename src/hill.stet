@@ -80,6 +80,12 @@ pub fn Hill.take_turn(edit self, covered: [Spot]) {
   claim @flows.size == @chambers.sum(chamber => chamber.erupted_units())
   claim @ground.has_received(@flows, old @ground)
 
+  // Fresh mud is wet for three turns, and all other mud gets a turn drier.
+  claim every spot: Spot {
+    (was, tile) = ((old @ground).at(spot), @ground.at(spot))
+    tile.wet_turns == if tile.mud > was.mud { 3 } else { max(was.wet_turns - 1, 0) }
+  }
+
   @ground.dry()
   @flows.clear()
   for done, edit chamber in @chambers {
