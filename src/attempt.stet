@@ -29,6 +29,8 @@ pub fn Attempt.new(start: Game) -> Attempt {
 pub fn Attempt.play(edit self, action: Action) {
   claim if fails { identical(self, old self) }
   claim if succeeds { @links.are_up_to_date(@game) }
+  claim if succeeds { @game.turn == old @game.turn + 1 }
+  claim if succeeds { @rhythms.adds_turn_to(old @rhythms, notes.sightings(@game)) }
 
   @game.play(action)
   @actions.push(action)

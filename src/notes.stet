@@ -78,6 +78,13 @@ spec fn signs_of(name: Char, seen: [Sighting]) -> [Sign] {
   seen.filter(sighting => sighting.name == name).map(sighting => sighting.sign)
 }
 
+// Each vent's new sign goes last, and only the oldest makes way for it.
+pub spec fn Rhythms.adds_turn_to(self, earlier: Rhythms, seen: [Sighting]) -> Bool {
+  every name: Char {
+    @of(name) == (earlier.of(name) + signs_of(name, seen)).last_items(charted_turns)
+  }
+}
+
 pub fn Rhythms.new(game: Game) -> Rhythms {
   var rhythms = Rhythms { by_vent: Map() }
   rhythms.observe(game)
@@ -85,10 +92,7 @@ pub fn Rhythms.new(game: Game) -> Rhythms {
 }
 
 pub fn Rhythms.observe(edit self, game: Game) {
-  // The new sign goes last, and only the oldest makes way for it.
-  claim every name: Char {
-    @of(name) == ((old self).of(name) + signs_of(name, sightings(game))).last_items(charted_turns)
-  }
+  claim @adds_turn_to(old self, sightings(game))
 
   seen = sightings(game)
   for i, sighting in seen {
