@@ -112,18 +112,24 @@ spec fn Game.is_within_reach(self, spot: Spot) -> Bool {
 
 // The spots that she could walk to if the ground stayed as it is.
 pub fn Game.reachable(self) -> Set<Spot> {
+  claim terminates
+
   // It misses none of them, and has no others.
   claim @is_confined_to(result)
   claim every spot in result { @is_within_reach(spot) }
 
   var found = Set.of([@geologist]), unexplored: List<Spot> = [@geologist]
   while unexplored.pop() is some(from) {
+    decreases grid.spot_count - found.size + unexplored.size
     invariant found.has(@geologist)
     invariant every spot in found { @is_within_reach(spot) }
     invariant every spot in unexplored { @is_within_reach(spot) }
     invariant every spot in found { unexplored.has(spot) or @steps_stay_in(found, spot) }
 
+    spec waiting = unexplored.size - found.size
+    proof pigeonhole_in_range(found.keys(), spot => spot.index(), 0, grid.spot_count)
     for i, direction in Direction.all {
+      invariant unexplored.size - found.size == waiting
       invariant found.has(@geologist)
       invariant every spot in found { @is_within_reach(spot) }
       invariant every spot in unexplored { @is_within_reach(spot) }
@@ -142,6 +148,7 @@ pub fn Game.reachable(self) -> Set<Spot> {
       }
     }
 
+    proof pigeonhole_in_range(found.keys(), spot => spot.index(), 0, grid.spot_count)
     proof grid.neighbors_lie_in_a_direction(from)
     prove @steps_stay_in(found, from)
   }
@@ -168,6 +175,7 @@ spec fn Game.allows(self, action: Action) -> Bool {
 
 // Plays one turn. If the action is refused, no time passes.
 pub fn Game.play(edit self, action: Action) {
+  claim terminates
   claim if fails { identical(self, old self) }
   claim succeeds == (old self).allows(action)
   claim if succeeds { @turn == old @turn + 1 }

@@ -96,6 +96,8 @@ pub fn Ground.flow_from(self, vent: Spot, covered: [Spot]) -> Flow {
 
   var passed = List<Spot>(), end = vent
   while @downhill(end, covered) is some(next) {
+    decreases @at(end).height() - sinkhole_level
+
     passed.push(end)
     end = next
   }
