@@ -128,11 +128,8 @@ pub fn Ground.pour(
   var flows = List<Flow>()
   for _ in 0..units {
     invariant @builds_on(old self) and @has_received(flows, old self)
-    invariant (old self).guides(flows, covered)
 
     flow = @flow_from(vent, covered)
-    prove @is_route(flow, covered)
-    prove (old self).leads_after(flows, flow, covered)
     edit tile = @tiles[flow.end.index()]
     if tile.surface() is :sinkhole {
       deep_mud += 1

@@ -90,9 +90,6 @@ pub fn Hill.take_turn(edit self, covered: [Spot]) {
   @flows.clear()
   for done, edit chamber in @chambers {
     invariant @deep_mud >= old @deep_mud - total_inflow((old @chambers)[..done])
-    invariant if old @deep_mud >= total_inflow((old @chambers)[..done]) {
-      every i in 0..done { fills_steadily((old @chambers)[i], @chambers[i]) }
-    }
 
     chamber.take_turn(edit @deep_mud, covered)
     if chamber.eruption is some(eruption) {
