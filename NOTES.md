@@ -10,6 +10,11 @@
   can't put an eruption off for ever.
 - **What if every vent of a full chamber is covered?** Here it holds its mud, and takes no more.
   Nothing blows a stone off.
+- **How much may the screen give away of hidden plumbing?** Here it's what rule 8 lists. The count of
+  deep mud lets her work out inflows, as on the first turn of any hill. Without it she couldn't see
+  the mud running out.
+- **Should she be told as soon as a hill can't be won?** Here she's only told when the mud has run out
+  or she's hemmed in. After 25 waits The Leak is already lost, but the warning comes on turn 34.
 
 ## Rules that must always hold
 1. A full chamber erupts through its least resistant open vent, and through no other.
@@ -40,4 +45,5 @@
 - She can't lose. If the mud runs out, or she can reach neither a vent nor the notebook, the screen
   says so and play goes on.
 - Every hill is open from the start. One that she leaves is kept as it was, unless she has won it.
+- A window under 80 by 24 takes no key but Q, which then quits at once, even from a hill.
 - A win shows the hill's true plumbing.
