@@ -27,6 +27,7 @@ pub fn Attempt.new(start: Game) -> Attempt {
 }
 
 pub fn Attempt.play(edit self, action: Action) {
+  claim terminates
   claim if fails { identical(self, old self) }
   claim if succeeds { @links.are_up_to_date(@game) }
   claim if succeeds { @game.turn == old @game.turn + 1 }
