@@ -1,21 +1,5 @@
 # Notes
 
-## Open questions about the spec
-- **Where does the mud that fills the chambers come from, if mud is conserved?** Here each hill has
-  a finite deep reservoir that feeds its chambers, and sinkholes drain back into it. It counts as
-  underground mud. It has no vents, so it never erupts.
-- **What if a full chamber's easiest open vent hasn't bubbled yet,** as when she caps the bubbling
-  one at the last moment? Here the warning wins: that vent bubbles for a turn, and then erupts. A
-  vent keeps bubbling until its chamber empties, even when it's covered, so hopping on and off it
-  can't put an eruption off for ever.
-- **What if every vent of a full chamber is covered?** Here it holds its mud, and takes no more.
-  Nothing blows a stone off.
-- **How much may the screen give away of hidden plumbing?** Here it's what rule 8 lists. The count of
-  deep mud lets her work out inflows, as on the first turn of any hill. Without it she couldn't see
-  the mud running out.
-- **Should she be told as soon as a hill can't be won?** Here she's only told when the mud has run out
-  or she's hemmed in. After 25 waits The Leak is already lost, but the warning comes on turn 34.
-
 ## Rules that must always hold
 1. A full chamber erupts through its least resistant open vent, and through no other.
 2. No mud is ever made or lost. It moves in whole units between the underground and the surface.
@@ -28,10 +12,22 @@
    just run, which vents bubble, erupt and knock together, how much comes out, how much deep mud is
    left, and whether the hill has run out. A hill's introduction and tip may say more.
 9. No two chambers of a hill have a vent of the same name.
+10. Once she has taken a turn, no key but Y to the question about quitting, or Ctrl-C, ends the
+    program.
+11. Being asked and then staying changes nothing: the page, every hill, her notes and her scores are
+    as they were.
+12. With or without color, a height is bold just when she can reach its tile.
 
 ## Other rules that a player would notice
 - In a turn she acts first, then mud dries, and then each chamber either erupts or fills.
 - A move that's refused takes no turn.
+- Each hill has a finite deep reservoir that feeds its chambers, and sinkholes drain back into it. It
+  counts as underground mud. It has no vents, so it never erupts. Its count stays on the screen, even
+  though inflows can be worked out from it.
+- The warning comes first: after a last-moment cap, the next vent bubbles for a turn before it
+  erupts. A vent keeps bubbling until its chamber empties, even when it's covered, so hopping on and
+  off it can't put an eruption off for ever.
+- A full chamber with every vent covered holds its mud, and takes no more. Nothing blows a stone off.
 - Chambers take their turns in a fixed order, which decides who gets the last of the deep mud.
 - Of two open vents with the same resistance, the one that its chamber lists first erupts.
 - Mud leaves a vent one unit at a time. Each rolls to the lowest neighboring tile until none is
@@ -42,8 +38,16 @@
   up or putting it down takes a turn.
 - She notes a link when a vent erupts while another of its chamber is covered. Links outlast an undo
   and a restart, but the chart of rhythms doesn't.
-- She can't lose. If the mud runs out, or she can reach neither a vent nor the notebook, the screen
-  says so and play goes on.
+- She isn't told as soon as a hill is lost, since working that out is part of the puzzle. If the mud
+  runs out, or she can reach neither a vent nor the notebook, the screen says so and play goes on.
 - Every hill is open from the start. One that she leaves is kept as it was, unless she has won it.
-- A window under 80 by 24 takes no key but Q, which then quits at once, even from a hill.
+- A window under 80 by 24 takes no key but Q and the answer to its question. There Q is for quitting,
+  even from a hill or the field guide.
+- Before her first turn, Q quits at once. After a turn on any hill, even one that she undid or
+  restarted, it asks first. Ctrl-C and signals never ask.
+- The question takes the place of the line of keys, or of all of a small window's request for more
+  room. Resizing neither answers it nor hides it.
+- Y, in either case, answers yes. Any other key but Ctrl-C takes the question away and does nothing
+  else. That includes keys held with Ctrl or Alt, so Alt-Y doesn't quit and Ctrl-Z doesn't suspend.
+  Pasted text is no answer.
 - A win shows the hill's true plumbing.
