@@ -80,7 +80,8 @@ fn draw_height(edit frame: Frame, spot: Spot, tile: Tile, is_reachable: Bool) {
 
   // Two digits go on the lower row, where a vent's name can't hide one of them.
   offset = if tile.height() < 10 { (3, 0) } else { (2, 1) }
-  put(edit frame, spot, offset, "{tile.height()}", style_on(tile, color))
+  style = Style { ..style_on(tile, color), bold: is_reachable }
+  put(edit frame, spot, offset, "{tile.height()}", style)
 }
 
 fn is_land(tile: Tile) -> Bool { tile.height() > ground.water_level }

@@ -57,7 +57,7 @@ test "an arrow shows each step of a flow" {
   expect frame.text().words().list() == [expected, expected]
 }
 
-data Cell { symbol: Char, color: Color }
+data Cell { symbol: Char, color: Color, is_bold: Bool }
 data Picture { rows: List<List<Cell>> }
 
 fn Picture.of(game: Game) -> Picture {
@@ -67,18 +67,29 @@ fn Picture.of(game: Game) -> Picture {
 }
 
 fn cells_of(run: tui.Run) -> List<Cell> {
-  run.text.char_list().map(symbol => Cell { symbol, color: run.style.color })
+  run.text.char_list()
+    .map(symbol => Cell { symbol, color: run.style.color, is_bold: run.style.bold })
 }
 
 fn Picture.cell(self, spot: Spot, across: Int, down: Int = 0) -> Cell {
   @rows[spot.row * 2 + down][spot.column * 4 + across]
 }
 
-test "a height is white only if she can walk there" {
+test "a height is bold and white only if she can walk there" {
   picture = Picture.of(strip_game("1A 3. 1@ 2. 3. ~~ 3!"))
   for column in 0..grid.columns {
-    expect (picture.cell(Spot { column, row: 0 }, 3).color == palette.chalk) == (column is 2..=4)
+    digit = picture.cell(Spot { column, row: 0 }, 3)
+    expect (digit.color == palette.chalk) == (column is 2..=4)
+    expect digit.is_bold == (column is 2..=4)
   }
+}
+
+test "both digits of a height are bold, or neither" {
+  is_reachable = each(false, true)
+  var frame = Frame.new((4, 2))
+  draw_height(edit frame, Spot { column: 0, row: 0 }, Tile { rock: 9, mud: 3 }, is_reachable)
+  digits = frame.runs()[1].flat_map(cells_of).filter(cell => cell.symbol.is_digit())
+  expect digits.map(digit => digit.is_bold) == [is_reachable, is_reachable]
 }
 
 fn Picture.check_tile(self, spot: Spot, game: Game, is_reachable: Bool) {
@@ -91,6 +102,7 @@ fn Picture.check_tile(self, spot: Spot, game: Game, is_reachable: Bool) {
   }
 
   expect (digit.color == palette.chalk) == is_reachable
+  expect digit.is_bold == is_reachable
 
   // A cliff along the south edge hides the texture.
   texture = @cell(spot, 2, 1).symbol

@@ -67,7 +67,7 @@ const paragraphs: List<Text> = [
     + "has to find another way out.",
   "Mud takes the steepest way down, around you and your stones. Each unit raises a tile by one "
     + "level, and dries in three turns. Only sinkholes give it back.",
-  "You can step up or down one level. The heights that you can reach are white.",
+  "You can step up or down one level. Heights you can reach are bold and white.",
 ]
 
 fn legend(entries: [(Run, Str)]) {

@@ -241,6 +241,10 @@ test "a hill is kept as she left it, unless it was won" {
   expect screen_after(solutions[0] + "q1").contains("Turn 0")
 }
 
+test "the guide says how her reach is marked" {
+  expect screen_after("?").contains("you can reach are bold and white.")
+}
+
 test "the key that closes the guide does nothing else" {
   expect screen_after("?").contains("Field guide")
   expect screen_after("?d") == screen_after("")
