@@ -13,12 +13,15 @@ pub type Page = menu | hill
 pub type App {
   pub page: Page = :menu,
   pub is_reading_guide: Bool = false,
+  pub is_asking_to_quit: Bool = false,
   // The screen reads these and not `levels.all`, so that a test can change the plumbing behind it.
   pub readonly levels: List<Level>,
   // There's one for each level, so leaving a hill loses nothing.
   pub readonly attempts: List<Attempt>,
   pub readonly chosen: LevelIndex = 0,
   pub readonly notice: Notice? = none,
+  // On any hill, since the program started. No undo or restart takes this back.
+  pub readonly has_taken_turn: Bool = false,
 }
 
 pub fn App.new(hills: [Level] = levels.all) -> App {
@@ -47,7 +50,12 @@ pub fn App.visit(edit self, index: Int) {
 
 pub fn App.play(edit self, action: Action) {
   @notice = none
-  @attempts[@chosen].play(action) catch refusal { @notice = :refused(refusal) }
+  @attempts[@chosen].play(action) catch refusal {
+    @notice = :refused(refusal)
+    return
+  }
+
+  @has_taken_turn = true
 }
 
 pub fn App.undo(edit self) {

@@ -7,6 +7,9 @@ import ./main
 
 const up = "\x1b[A"
 const right = "\x1b[C"
+const left = "\x1b[D"
+const question = "Quit? Nothing is saved. Y quits, and any other key stays."
+const menu_keys = "↑↓ choose  Enter set out  ? guide  Q quit"
 
 data Window { program: HostProcess, pane: Pane, bytes_shown: Size = 0 }
 
@@ -35,6 +38,25 @@ fn Window.press(edit self, keys: Str) -> Frame {
   @look()
 }
 
+fn Window.resize(edit self, columns: tui.Dimension, rows: tui.Dimension) -> Frame {
+  @pane.resize(columns, rows)
+  @program.resize(columns, rows)
+  @look()
+}
+
+// Starts the program afresh, for one scene.
+fn with_window(variables: Str = "", scene: fn(edit Window)) {
+  scenarios.run(main.main, autostart: false, () => {
+    var window = Window.open(variables)
+    scene(edit window)
+  })
+}
+
+// Whether the screen shows this page, with these words on its last line.
+fn shows(screen: Frame, page: Str, last_line: Str) -> Bool {
+  screen.text().contains(page) and screen.text().lines()[23].trim() == last_line
+}
+
 // The tiles whose heights are bold. The map begins one row down and one column in.
 fn bold_heights(screen: Frame) -> Set<Spot> {
   var spots = Set<Spot>()
@@ -60,13 +82,66 @@ test "on every terminal, the ramp and the notebook turn bold once the mud dries"
   notebook = Spot { column: 12, row: 4 }
   ramp = [(7, 2), (6, 3), (7, 3), (7, 4)].map(((column, row)) => Spot { column, row })
   cut_off = Set.of(ramp + [notebook])
-  scenarios.run(main.main, autostart: false, () => {
-    var window = Window.open(variables)
+  with_window(variables, (edit window) => {
     at_first = bold_heights(window.press("1"))
     expect at_first.size == 48 and not at_first.has(notebook)
 
     wet = window.press(up + right.repeat(3) + " ".repeat(8))
     expect wet.text().contains("Turn 12") and not bold_heights(wet).has_any(cut_off)
     expect bold_heights(window.press(" ")).has_all(cut_off)
+  })
+}
+
+test "before her first turn, Q quits at once" with scenarios {
+  keys = each("q", "1{left}qq")
+  with_window((edit window) => {
+    _ = window.press(keys)
+    expect window.program.exit_code() == 0
+  })
+}
+
+test "after it, Q asks, and then Y or Ctrl-C ends the program" with scenarios {
+  (answer, status) = each(("y", 0), ("Y", 0), ("\x03", 130))
+  with_window((edit window) => {
+    expect shows(window.press("1{up}qq"), "@ 1. First Hiccup", question)
+    expect window.program.exit_code() is none
+    _ = window.press(answer)
+    expect window.program.exit_code() == status
+  })
+}
+
+test "a signal doesn't wait for her answer" with scenarios {
+  with_window((edit window) => {
+    _ = window.press("1{up}qq")
+    window.program.signal(:term)
+    expect window.program.wait_for_exit(1s) == 143
+  })
+}
+
+test "holding Q down never quits, even after an undo" with scenarios {
+  with_window((edit window) => {
+    expect shows(window.press("1{up}u" + "q".repeat(11)), "@ 1. First Hiccup", menu_keys)
+    expect shows(window.press("q"), "@ 1. First Hiccup", question)
+    expect window.program.exit_code() is none
+  })
+}
+
+test "the key that she stays with does nothing else" with scenarios {
+  // Esc, Ctrl-L and Ctrl-Z come after the number of a hill.
+  key = each("2", "\x1b", "\x0c", "\x1a")
+  with_window((edit window) => {
+    expect shows(window.press("1{up}qq{key}"), "@ 1. First Hiccup", menu_keys)
+    expect window.press("\r").text().contains(each("1. First Hiccup", "Turn 1 "))
+  })
+}
+
+test "resizing neither answers the question nor hides it" with scenarios {
+  with_window((edit window) => {
+    hill = window.press("1{up}").text().lines()
+    expect hill[0].contains("First Hiccup") and hill[0].contains("Turn 1 ")
+    _ = window.resize(40, 10)
+    expect window.press("q").text().words().list().join(" ") == question
+    expect shows(window.resize(80, 24), hill[0], question)
+    expect shows(window.press(" "), hill[0], hill[23].trim())
   })
 }

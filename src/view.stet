@@ -1,6 +1,6 @@
 // What the screen shows, and what each key does.
 import extra/term_ui as ui
-import extra/tui { Key, Run }
+import extra/tui { Event, Key, Run }
 import ./app { App }
 import ./game { Action }
 import ./map_view
@@ -12,17 +12,21 @@ import ./palette { chalk, ember, gold, ink, pencil, sky }
 const screen_columns = 80
 const screen_rows = 24
 const beat_length = 250ms
+const quit_question = "Quit? Nothing is saved. Y quits, and any other key stays."
 
 pub fn show(edit app: App) {
   ui.column(width: :fill, height: :fill, style: ink(chalk), () => ui.with_size((columns, rows) => {
-    if columns < screen_columns or rows < screen_rows {
+    has_room = columns >= screen_columns and rows >= screen_rows
+    if has_room {
+      centered(() => show_page(app))
+    } else if app.is_asking_to_quit {
+      show_quit_question()
+    } else {
       ui.text("The hill needs {screen_columns} columns and {screen_rows} rows.")
       ui.text("Enlarge the window, or press Q to quit.")
-      on_key(key => if key is :char('q') { ui.quit() })
-    } else {
-      centered(() => show_page(app))
-      on_key(key => press(edit app, key))
     }
+
+    ui.intercept_keys(event => respond(edit app, event, has_room))
   }))
 }
 
@@ -42,8 +46,10 @@ fn show_page(app: App) {
   }
 
   ui.spacer()
-  key_bar(key_help(app))
+  if app.is_asking_to_quit { show_quit_question() } else { key_bar(key_help(app)) }
 }
+
+fn show_quit_question() { ui.text(quit_question, style: ink(gold, bold: true)) }
 
 fn key_help(app: App) -> List<(Str, Str)> {
   match app.page {
@@ -74,18 +80,39 @@ fn centered(page: fn()) {
   ui.spacer()
 }
 
-// Letters arrive in lower case. Keys such as Ctrl-C and Ctrl-Z are left to the library.
-fn on_key(handle: fn(Key)) {
-  ui.intercept_keys(event => {
-    match event {
-      :key(:char(letter), :plain) => handle(:char(letter.lower_ascii()))
-      :key(key, :plain) => handle(key)
-      :key(:char('h'), :ctrl) => handle(:backspace)  // Some terminals send Backspace this way.
-      else => return false
-    }
+// Returns false to leave the event to the library, which handles keys such as Ctrl-C and Ctrl-Z.
+fn respond(edit app: App, event: Event, has_room: Bool) -> Bool {
+  if app.is_asking_to_quit { return answer_quit_question(edit app, event) }
+  key = key_of(event) else return false
+  if has_room { press(edit app, key) } else if key is :char('q') { quit_or_ask(edit app) }
 
-    true
-  })
+  true
+}
+
+// Letters come back in lower case.
+fn key_of(event: Event) -> Key? {
+  match event {
+    :key(:char(letter), :plain) => :char(letter.lower_ascii())
+    :key(key, :plain) => key
+    :key(:char('h'), :ctrl) => :backspace  // Some terminals send Backspace this way.
+    else => none
+  }
+}
+
+fn quit_or_ask(edit app: App) {
+  if app.has_taken_turn { app.is_asking_to_quit = true } else { ui.quit() }
+}
+
+// Every key but Ctrl-C is an answer, even one that the game has no other use for.
+fn answer_quit_question(edit app: App, event: Event) -> Bool {
+  match event {
+    :key(:char('c'), :ctrl) => return false
+    :key(:char('y' | 'Y'), :plain) => ui.quit()
+    :key(_, _) => app.is_asking_to_quit = false
+    else => return false
+  }
+
+  true
 }
 
 table action_for(key: Key) -> Action? {
@@ -111,7 +138,7 @@ fn press_in_menu(edit app: App, key: Key) {
   if action_for(key) is some(:walk(direction)) { return app.choose(app.chosen + direction.down) }
   match key {
     :enter | :char(' ') => app.visit(app.chosen)
-    :char('q') => ui.quit()
+    :char('q') => quit_or_ask(edit app)
     :char(digit) if digit.to_digit(10) is some(number) => app.visit(Int(number) - 1)
     else => {}
   }

@@ -113,6 +113,74 @@ test "a small window takes no key but Q" {
   expect player.session.has_quit()
 }
 
+const question = "Quit? Nothing is saved. Y quits, and any other key stays."
+
+test "a turn on any hill makes Q ask, even if she took it back" {
+  var player = Player.new()
+  keys = each("1w", "1.", "1wu", "1wr", "7.q2", "1wa", "1{solutions[0]}r")
+  expect player.press("{keys}qq").text().contains(question) and not player.session.has_quit()
+}
+
+test "nothing but a turn makes Q ask" {
+  var player = Player.new()
+  _ = player.press(each("ss", "??", "1eq", "1tq", "1urq", "1q2q") + "q")
+  expect player.session.has_quit()
+}
+
+test "the question takes the place of the line of keys, and of nothing else" {
+  (menu, asking) = (screen_after("wq").lines(), screen_after("wqq").lines())
+  expect asking == menu[..23] + [" {question}"]
+}
+
+test "in a small window the question is all that shows, and it wraps to fit" {
+  var player = Player.new()
+  _ = player.press("1w")
+  player.session.resize(each((79, 24), (80, 1), (40, 2), (20, 4), (7, 10)))
+  expect player.press("q").text().words().list().join(" ") == question
+  _ = player.press("y")
+  expect player.session.has_quit()
+}
+
+test "any other key takes the question away, and does nothing else" {
+  var player = Player.new()
+  screen = player.press(each("1wddd.t", "1wa", "1w?", "1wqs", "1{solutions[0]}")).runs()
+  before = player.app
+  player.session.resize((40, 10))
+  expect player.press("q").text().contains("Quit?")
+
+  player.session.resize(each((40, 10), (80, 24)))
+
+  // After the game's own keys come Tab, F1, Shift-Tab, Ctrl-Up, Alt-Y, Ctrl-Y and Ctrl-H.
+  key = each(
+    "q",
+    "\r",
+    " ",
+    "2",
+    "?",
+    "u",
+    "r",
+    "\t",
+    "\x1bOP",
+    "\x1b[Z",
+    "\x1b[1;5A",
+    "\x1by",
+    "\x19",
+    "\x08",
+  )
+  _ = player.press(key)
+  player.session.resize((80, 24))
+  expect player.press("").runs() == screen
+  expect player.app == before and not player.session.has_quit()
+}
+
+test "neither a paste nor the passing of time answers the question" {
+  var player = Player.new()
+  _ = player.press("1wqq")
+  player.session.send_event(:paste("y"))
+  player.session.advance(1m)
+  expect player.press("").text().contains(question) and not player.session.has_quit()
+}
+
 test "a small window asks for more room" {
   expect screen_from_menu("", each((79, 24), (80, 23))).contains("needs 80 columns")
 }

@@ -1,5 +1,5 @@
 // Types into the built program, PROGRAM, on a terminal of its own, and checks what it draws.
-// It wins the first hill and quits.
+// It wins the first hill and quits, answering the question about that.
 import exec
 import net
 import settings
@@ -35,6 +35,8 @@ fn main() {
   terminal.add("q".bytes)
   wait_for(terminal, edit screen, "won in 21")
   terminal.add("q".bytes)
+  wait_for(terminal, edit screen, "Quit? Nothing is saved.")
+  terminal.add("y".bytes)
 
   // Read to the end, since it can't end while the terminal's buffer is full.
   while tasks.limit_waits(10s, () => terminal.next()) is not none {}
