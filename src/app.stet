@@ -24,6 +24,10 @@ pub type App {
   pub readonly has_taken_turn: Bool = false,
 }
 
+pub spec fn App.is_same_but_for_asking(self, before: App) -> Bool {
+  identical(self, App { ..before, is_asking_to_quit: @is_asking_to_quit })
+}
+
 pub fn App.new(hills: [Level] = levels.all) -> App {
   require hills.size == levels.all.size
 
@@ -49,6 +53,10 @@ pub fn App.visit(edit self, index: Int) {
 }
 
 pub fn App.play(edit self, action: Action) {
+  // Every turn counts, and a move that's refused doesn't.
+  claim @has_taken_turn
+    == (old @has_taken_turn or @attempt().game.turn != (old self).attempt().game.turn)
+
   @notice = none
   @attempts[@chosen].play(action) catch refusal {
     @notice = :refused(refusal)

@@ -17,6 +17,8 @@ const ripples = ["~   ", " ~  ", "  ~ ", " ~  "]
 
 // `beat` counts the frames of the animation, which has no effect on the game.
 pub fn draw(edit frame: Frame, game: Game, beat: Size) {
+  claim before draw_height(_, spot, _, is_reachable) { is_reachable == game.reachable().has(spot) }
+
   terrain = game.hill.ground
   reachable = game.reachable()
   for row in 0..grid.rows {
@@ -69,6 +71,8 @@ fn draw_tile(edit frame: Frame, spot: Spot, tile: Tile, beat: Size) {
 }
 
 fn draw_height(edit frame: Frame, spot: Spot, tile: Tile, is_reachable: Bool) {
+  claim before put(_, _, _, _, drawn) { drawn.bold == is_reachable }
+
   if not is_land(tile) { return }
   color = if is_reachable {
     palette.chalk

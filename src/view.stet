@@ -15,6 +15,8 @@ const beat_length = 250ms
 const quit_question = "Quit? Nothing is saved. Y quits, and any other key stays."
 
 pub fn show(edit app: App) {
+  claim never uses ui.quit except [respond]
+
   ui.column(width: :fill, height: :fill, style: ink(chalk), () => ui.with_size((columns, rows) => {
     has_room = columns >= screen_columns and rows >= screen_rows
     if has_room {
@@ -80,8 +82,32 @@ fn centered(page: fn()) {
   ui.spacer()
 }
 
+spec fn is_yes(event: Event) -> Bool { event is :key(:char('y' | 'Y'), :plain) }
+
 // Returns false to leave the event to the library, which handles keys such as Ctrl-C and Ctrl-Z.
 fn respond(edit app: App, event: Event, has_room: Bool) -> Bool {
+  // Once she has taken a turn, only Y to the question quits, and no key makes the program forget.
+  claim before ui.quit() {
+    not old app.has_taken_turn or (old app.is_asking_to_quit and is_yes(event))
+  }
+
+  claim if old app.has_taken_turn { app.has_taken_turn }
+
+  // Neither asking nor answering changes anything else.
+  claim if old app.is_asking_to_quit or app.is_asking_to_quit {
+    app.is_same_but_for_asking(old app)
+  }
+
+  // Y does quit, Ctrl-C is left to the library, and any other key takes the question away.
+  claim if old app.is_asking_to_quit and is_yes(event) { ui.quit called }
+  claim if old app.is_asking_to_quit and event is :key(key, mods) and not is_yes(event) {
+    if key == :char('c') and mods == :ctrl {
+      not result
+    } else {
+      result and not app.is_asking_to_quit
+    }
+  }
+
   if app.is_asking_to_quit { return answer_quit_question(edit app, event) }
   key = key_of(event) else return false
   if has_room { press(edit app, key) } else if key is :char('q') { quit_or_ask(edit app) }

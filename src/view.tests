@@ -173,6 +173,36 @@ test "any other key takes the question away, and does nothing else" {
   expect player.app == before and not player.session.has_quit()
 }
 
+test "whatever she types and however she resizes, Q quits and asks just when it should" (
+  choices: List<u8>,
+) {
+  keys = "qqqqyYwa.ur?12\r\t<>".char_list()  // < shrinks the window, and > enlarges it.
+  var player = Player.new(), is_small = false, has_moved = false, is_asked = false
+  for choice in choices {
+    key = keys[choice % keys.size]
+    before = player.app
+    var should_quit = false
+    if key is '<' | '>' {
+      is_small = key == '<'
+      player.session.resize(if is_small { (40, 10) } else { (80, 24) })
+    } else {
+      player.session.send_keys("{key}")
+      if is_asked {
+        (should_quit, is_asked) = (key is 'y' | 'Y', false)
+      } else if key == 'q'
+          and (is_small or (before.page is :menu and not before.is_reading_guide)) {
+        (should_quit, is_asked) = (not has_moved, has_moved)
+      }
+    }
+
+    screen = player.press("").text()
+    expect player.session.has_quit() == should_quit
+    if should_quit { return }
+    expect screen.contains("Quit?") == is_asked
+    has_moved = has_moved or player.app.attempts.any(attempt => attempt.game.turn > 0)
+  }
+}
+
 test "neither a paste nor the passing of time answers the question" {
   var player = Player.new()
   _ = player.press("1wqq")
