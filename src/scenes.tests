@@ -127,8 +127,8 @@ test "holding Q down never quits, even after an undo" with scenarios {
 }
 
 test "the key that she stays with does nothing else" with scenarios {
-  // Esc, Ctrl-L and Ctrl-Z come after the number of a hill.
-  key = each("2", "\x1b", "\x0c", "\x1a")
+  // After the number of a hill come Esc, Ctrl-L, Ctrl-Z and the keypad's middle key.
+  key = each("2", "\x1b", "\x0c", "\x1a", "\x1b[E")
   with_window((edit window) => {
     expect shows(window.press("1{up}qq{key}"), "@ 1. First Hiccup", menu_keys)
     expect window.press("\r").text().contains(each("1. First Hiccup", "Turn 1 "))

@@ -28,7 +28,8 @@ pub fn show(edit app: App) {
       ui.text("Enlarge the window, or press Q to quit.")
     }
 
-    ui.intercept_keys(event => respond(edit app, event, has_room))
+    // Unlike `intercept_keys`, this also gets the keys that the library has no name for.
+    ui.on_event(event => respond(edit app, event, has_room))
   }))
 }
 
@@ -108,6 +109,8 @@ fn respond(edit app: App, event: Event, has_room: Bool) -> Bool {
     }
   }
 
+  claim if event is :unknown(_) { not app.is_asking_to_quit }
+
   if app.is_asking_to_quit { return answer_quit_question(edit app, event) }
   key = key_of(event) else return false
   if has_room { press(edit app, key) } else if key is :char('q') { quit_or_ask(edit app) }
@@ -134,7 +137,7 @@ fn answer_quit_question(edit app: App, event: Event) -> Bool {
   match event {
     :key(:char('c'), :ctrl) => return false
     :key(:char('y' | 'Y'), :plain) => ui.quit()
-    :key(_, _) => app.is_asking_to_quit = false
+    :key(_, _) | :unknown(_) => app.is_asking_to_quit = false
     else => return false
   }
 
