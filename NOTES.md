@@ -10,13 +10,18 @@
 7. Every hill can be won, and none by just waiting.
 8. Until she wins, the screen tells her no more of the plumbing than this: the ground, where mud has
    just run, which vents bubble, erupt and knock together, how much comes out, how much deep mud is
-   left, and whether the hill has run out. A hill's introduction and tip may say more.
+   left, and whether the hill has run out. A hill's tips may say more, and so may the introductions
+   of the seven.
 9. No two chambers of a hill have a vent of the same name.
 10. Once she has taken a turn, no key but Y to the question about quitting, or Ctrl-C, ends the
     program.
 11. Being asked and then staying changes nothing: the page, every hill, her notes and her scores are
     as they were.
 12. With or without color, a height is bold just when she can reach its tile.
+13. Every wild hill can be won in par by the moves of its third tip, and none by just waiting.
+14. A number always gives the same wild hill, whatever she played before, on every run and every
+    machine.
+15. Nothing that she does on one hill changes another, or her notes on it.
 
 ## Other rules that a player would notice
 - In a turn she acts first, then mud dries, and then each chamber either erupts or fills.
@@ -51,3 +56,36 @@
   else. That includes keys held with Ctrl or Alt, so Alt-Y doesn't quit and Ctrl-Z doesn't suspend.
   Pasted text is no answer.
 - A win shows the hill's true plumbing.
+
+### Wild hills
+- There are 999, after the seven. Each shows within a second, and every rule of the game holds on it.
+- The menu's eighth line asks for a number, in place of the line of keys. She types up to three
+  digits, Backspace rubs one out, and Q or Escape goes back. Other plain keys do nothing, even `?`.
+- Enter with no digits opens the wild hill that she last opened, or else number 1. Zero is refused:
+  the question stays, and so do her digits.
+- The eighth line gives the number, par and best score of the wild hill that she last opened.
+- After a win, Enter goes on to the next number. After 999, or the last of the seven, it goes to the
+  menu.
+- A wild hill has the usual size, four to nine vents in two or three chambers, and one to three
+  stones. Some chamber has at least three vents. It has slopes, cliffs and water.
+- Its vents are lettered from A, column by column from the west and north first. Every wild hill has
+  the same introduction.
+- It can't be won by any timing of her steps while the mud goes where it would without her.
+- Its par is the length of the shortest solution that the program knows: 20 to 120 turns, with no
+  wait that could simply be left out.
+- No two have the same ground, and she doesn't always travel the same way. Among hills 1 to 100, at
+  least 25 par solutions cross a bridge, 25 climb a ramp, 25 walk on mud from two chambers, and 50 put
+  down a stone.
+
+### Tips
+- Each T in a row shows the next of three tips, and a fourth takes them away. They take no turn, and
+  none is ever cut off. After a win, T does nothing.
+- The first names just the vents whose mud she walks on in the par solution. The second says what to
+  cover, and in what order. The third gives the whole par solution, a character for each turn.
+- The first two go away when she moves, is refused, undoes, restarts or leaves the hill, and T then
+  begins again at the first. Reading the field guide isn't leaving.
+- The third stays until she presses T, wins or leaves the hill. A refusal takes its place until her
+  next move, undo or restart, and T then takes both away.
+- While her turns so far match the third tip, its next move is in brackets.
+- A warning that the mud has run out, or that she's hemmed in, shows under the third tip, without
+  its advice.
