@@ -1,9 +1,10 @@
 import ./helpers { yard_after, yard_game }
+import ./moves
 
 const winning_keys = "d..d..dd"
 
 fn Attempt.press(edit self, keys: Str) {
-  for action in helpers.actions(keys) { @play(action) }
+  for action in moves.actions(keys) { @play(action) }
 }
 
 type Step = act(Action) | restart

@@ -1,6 +1,8 @@
 import ./game { Action, Game }
 import ./grid
 import ./layout { ChamberPlan, Layout }
+import ./levels
+import ./moves { actions }
 
 // Everything is close to the start, so that a few random moves meet it all.
 const yard = """
@@ -32,32 +34,25 @@ pub fn strip_game(tiles: Str, chambers: Str = "A") -> Game {
   Game.new(Layout.read(strip + lake, plans, 9))
 }
 
-// Moves are written as the keys that make them: w, a, s and d walk, e moves a stone, and . waits.
-pub fn actions(keys: Str) -> List<Action> {
-  keys.char_list().map(key => match key {
-    'w' => Action.walk(:north)
-    'd' => :walk(:east)
-    's' => :walk(:south)
-    'a' => :walk(:west)
-    'e' => :stone
-    '.' => :wait
-    else => panic("that key isn't a move")
-  })
-}
-
 pub fn yard_after(keys: Str) -> Game {
   var game = yard_game()
   for action in actions(keys) { game.play(action) }
   game
 }
 
-// The shortest known way to win each hill.
-pub const solutions: List<Text> = [
-  "wddd......ddddsddddds",
-  "...ddewddwesssssa.......wwddddddddd",
-  "ddewwessssss.wwa.....ddddddwwwdddwdd",
-  "dsewwwwddddddsaedwaassssaas.wwwwwddddddddd",
-  ".wddddd.awwwaawaaeddsseddssd....sasddsewaaewwd.........dwwwdddddd",
-  "ddedddsewwdewwwwd.esaaaa..ddddddssddd",
-  "..dsewwwedsssss......wwwwwaedddddesssesssa.wwddewwwddsdwdds.saasssdd",
-]
+// The keys that make these moves.
+pub fn keys_for(solution: [Action]) -> Text {
+  keys = solution.map(action => match action {
+    :walk(:north) => "w"
+    :walk(:east) => "d"
+    :walk(:south) => "s"
+    :walk(:west) => "a"
+    :stone => "e"
+    :wait => "."
+  })
+
+  keys.join("")
+}
+
+// The keys that win each of the seven hills in par.
+pub const solutions: List<Text> = levels.all.map(level => keys_for(level.solution))

@@ -1,17 +1,20 @@
 // The hills, from the easiest to the hardest. `Layout.read` explains the maps.
-import ./game { Game }
+import ./game { Action, Game }
 import ./layout { ChamberPlan, Layout }
+import ./moves { actions }
 
-// `par` is the number of turns in the shortest known solution.
+// `solution` is the shortest one that's known.
 pub data Level {
   name: Text,
   introduction: Text,
   hint: Text,
-  par: Size,
+  solution: List<Action>,
   deep_mud: Size,
   chambers: List<ChamberPlan>,
   map: Text,
 }
+
+pub fn Level.par(self) -> Size { @solution.size }
 
 pub fn Level.start(self) -> Game { Game.new(Layout.read(@map, @chambers, @deep_mud)) }
 
@@ -21,7 +24,7 @@ pub const all: List<Level> = [
     introduction: "Your notebook is behind that cliff, and you can only climb one level at a time. "
       + "Where would the mud go if you stood on vent A?",
     hint: "Stand on A and wait until B has piled its mud 3 high. Let it dry, and walk up.",
-    par: 21,
+    solution: actions("wddd......ddddsddddds"),
     deep_mud: 48,
     chambers: [ChamberPlan { vents: "AB", capacity: 4 }],
     map: """
@@ -40,7 +43,7 @@ pub const all: List<Level> = [
     introduction: "The creek is far too hot to wade. A stone will shut a vent as well as your boots "
       + "do: stand on one, and press E to carry it.",
     hint: "All three vents share a chamber. Cap one of A and C, and stand on the other.",
-    par: 35,
+    solution: actions("...ddewddwesssssa.......wwddddddddd"),
     deep_mud: 50,
     chambers: [ChamberPlan { vents: "CAB", capacity: 5 }],
     map: """
@@ -59,7 +62,7 @@ pub const all: List<Level> = [
     introduction: "Two rhythms mean two chambers, and pipes can run under water. Build what you'll "
       + "need on the far bank before you cross.",
     hint: "Covering C makes D build a bridge. Covering both E and A makes B build a ramp.",
-    par: 36,
+    solution: actions("ddewwessssss.wwa.....ddddddwwwdddwdd"),
     deep_mud: 70,
     chambers: [ChamberPlan { vents: "CD", capacity: 3 }, ChamberPlan { vents: "EAB", capacity: 5 }],
     map: """
@@ -78,7 +81,7 @@ pub const all: List<Level> = [
     introduction: "The gully swallows everything that the high vent coughs up. Mud always takes the "
       + "steepest way down, unless something is in the way.",
     hint: "Dam the gully with the stone, just south of A. Then go and stand on B.",
-    par: 42,
+    solution: actions("dsewwwwddddddsaedwaassssaas.wwwwwddddddddd"),
     deep_mud: 60,
     chambers: [ChamberPlan { vents: "BA", capacity: 6, inflow: 2 }],
     map: """
@@ -97,7 +100,7 @@ pub const all: List<Level> = [
     introduction: "You'll need every stone on this hill, and you can't reach any of them yet.",
     hint: "The mud tries C, A, D and then B. Cap each vent once it has led you to a stone, "
       + "and stand on C again.",
-    par: 65,
+    solution: actions(".wddddd.awwwaawaaeddsseddssd....sasddsewaaewwd.........dwwwdddddd"),
     deep_mud: 110,
     chambers: [ChamberPlan { vents: "CADB", capacity: 6, inflow: 2 }],
     map: """
@@ -116,7 +119,7 @@ pub const all: List<Level> = [
     introduction: "This hill is running out of mud, and B is throwing it in the lake. Learn what you "
       + "can, and then press R to do it properly.",
     hint: "Cap D and A without delay. Stand on B to stop the waste while C builds.",
-    par: 37,
+    solution: actions("ddedddsewwdewwwwd.esaaaa..ddddddssddd"),
     deep_mud: 56,
     chambers: [
       ChamberPlan { vents: "B", capacity: 6, inflow: 2 },
@@ -139,7 +142,7 @@ pub const all: List<Level> = [
       + "work is done.",
     hint: "Cover C and A for the first ramp, G and D for the second, and F and H for the "
       + "bridge.",
-    par: 68,
+    solution: actions("..dsewwwedsssss......wwwwwaedddddesssesssa.wwddewwwddsdwdds.saasssdd"),
     deep_mud: 150,
     chambers: [
       ChamberPlan { vents: "CAB", capacity: 4 },

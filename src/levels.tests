@@ -2,7 +2,7 @@ import ./attempt { Attempt }
 import ./game { Action }
 import ./grid { Direction, Spot }
 import ./ground { Ground }
-import ./helpers { actions, solutions }
+import ./helpers { solutions }
 import ./hill { Hill }
 import ./model
 
@@ -11,7 +11,8 @@ test "every hill can be won in par" {
   var game = all[number].start()
   expect game.hill.ground.at(game.geologist).is_firm()
   for action in actions(solutions[number]) { game.play(action) }
-  expect game.is_won() and game.turn == all[number].par
+  expect game.is_won() and game.turn == all[number].par()
+  expect game.turn == [21, 35, 36, 42, 65, 37, 68][number]
 }
 
 test "waiting never opens a way to the notebook" {

@@ -1,5 +1,6 @@
-import ./helpers { actions, solutions, strip_game, yard_after }
+import ./helpers { solutions, strip_game, yard_after }
 import ./levels
+import ./moves { actions }
 
 // The part of the yard in which things happen.
 fn corner(game: Game) -> Text {

@@ -1,5 +1,6 @@
 import ./game { Action }
-import ./helpers { actions, yard_game }
+import ./helpers { yard_game }
+import ./moves { actions }
 import ./links { Links }
 
 fn notes_after(keys: Str) -> (Rhythms, Links) {

@@ -50,7 +50,7 @@ pub fn menu(app: App, beat: Size) {
   for i, level in app.levels {
     record = if app.attempts[i].fewest_turns is some(turns) { "won in {turns}" } else { "" }
     (pointer, style) = if i == app.chosen { ("@", badge(sky)) } else { (" ", ink(chalk)) }
-    text = " {pointer} {i + 1}. {level.name.pad_end(20)} par {level.par}   {record.pad_end(11)}"
+    text = " {pointer} {i + 1}. {level.name.pad_end(20)} par {level.par()}   {record.pad_end(11)}"
     centered_runs([Run { text, style }])
   }
 }

@@ -211,14 +211,14 @@ fn status_bar(app: App) {
     }
 
     ui.label("Deep mud {game.hill.deep_mud}", style: ink(ember))
-    ui.label("Turn {game.turn} (par {app.level().par})")
+    ui.label("Turn {game.turn} (par {app.level().par()})")
   })
 }
 
 fn messages(app: App) {
   game = app.attempt().game
   if game.is_won() {
-    return ui.text(narration.of_win(game.turn, app.level().par), style: ink(gold, bold: true))
+    return ui.text(narration.of_win(game.turn, app.level().par()), style: ink(gold, bold: true))
   }
 
   ui.column(height: :fixed(2), () => ui.text(narration.of_turn(game)))
