@@ -2,11 +2,9 @@
 import ./attempt { Attempt }
 import ./game { Action, Refusal }
 import ./levels { Level }
+import ./tips { Tip }
 
 pub type LevelIndex = Size where it < levels.all.size
-
-// A remark that lasts until the player's next move.
-pub type Notice = refused(Refusal) | hint
 
 pub type Page = menu | hill
 
@@ -19,7 +17,9 @@ pub type App {
   // There's one for each level, so leaving a hill loses nothing.
   pub readonly attempts: List<Attempt>,
   pub readonly chosen: LevelIndex = 0,
-  pub readonly notice: Notice? = none,
+  // This takes the place of any tip, until her next move.
+  pub readonly refusal: Refusal? = none,
+  pub readonly tip: Tip? = none,
   // On any hill, since the program started. No undo or restart takes this back.
   pub readonly has_taken_turn: Bool = false,
 }
@@ -48,7 +48,7 @@ pub fn App.visit(edit self, index: Int) {
   @page = :menu
   @chosen = LevelIndex.of(index) else return
   @page = :hill
-  @notice = none
+  (@refusal, @tip) = (none, none)
   if @attempt().game.is_won() { @restart() }
 }
 
@@ -57,23 +57,33 @@ pub fn App.play(edit self, action: Action) {
   claim @has_taken_turn
     == (old @has_taken_turn or @attempt().game.turn != (old self).attempt().game.turn)
 
-  @notice = none
+  @clear_remarks()
   @attempts[@chosen].play(action) catch refusal {
-    @notice = :refused(refusal)
+    @refusal = refusal
     return
   }
 
   @has_taken_turn = true
+  if @attempt().game.is_won() { @tip = none }
 }
 
 pub fn App.undo(edit self) {
-  @notice = none
+  @clear_remarks()
   @attempts[@chosen].undo()
 }
 
 pub fn App.restart(edit self) {
-  @notice = none
+  @clear_remarks()
   @attempts[@chosen].restart()
 }
 
-pub fn App.ask_for_hint(edit self) { @notice = :hint }
+// Only the last tip outlasts a move, so that she can follow it.
+fn App.clear_remarks(edit self) {
+  @refusal = none
+  if @tip != :solution { @tip = none }
+}
+
+pub fn App.show_next_tip(edit self) {
+  if @attempt().game.is_won() { return }
+  (@refusal, @tip) = (none, tips.after(@tip))
+}

@@ -11,7 +11,7 @@ pub type Attempt {
   pub readonly links: Links,
   pub readonly fewest_turns: Size? = none,
   // Undo replays these from the start, which is far smaller than keeping every turn's game.
-  actions: List<Action> = [],
+  pub readonly actions: List<Action> = [],
   // The actions that each restart threw away, so that a restart can be undone too.
   abandoned: List<List<Action>> = [],
 }

@@ -3,11 +3,13 @@ import ./game { Action, Game }
 import ./layout { ChamberPlan, Layout }
 import ./moves { actions }
 
-// `solution` is the shortest one that's known.
+// `solution` is the shortest one that's known, and `trodden_vents` has a letter for each vent
+// whose mud she walks on in it.
 pub data Level {
   name: Text,
   introduction: Text,
   hint: Text,
+  trodden_vents: Text,
   solution: List<Action>,
   deep_mud: Size,
   chambers: List<ChamberPlan>,
@@ -24,6 +26,7 @@ pub const all: List<Level> = [
     introduction: "Your notebook is behind that cliff, and you can only climb one level at a time. "
       + "Where would the mud go if you stood on vent A?",
     hint: "Stand on A and wait until B has piled its mud 3 high. Let it dry, and walk up.",
+    trodden_vents: "B",
     solution: actions("wddd......ddddsddddds"),
     deep_mud: 48,
     chambers: [ChamberPlan { vents: "AB", capacity: 4 }],
@@ -43,6 +46,7 @@ pub const all: List<Level> = [
     introduction: "The creek is far too hot to wade. A stone will shut a vent as well as your boots "
       + "do: stand on one, and press E to carry it.",
     hint: "All three vents share a chamber. Cap one of A and C, and stand on the other.",
+    trodden_vents: "B",
     solution: actions("...ddewddwesssssa.......wwddddddddd"),
     deep_mud: 50,
     chambers: [ChamberPlan { vents: "CAB", capacity: 5 }],
@@ -62,6 +66,7 @@ pub const all: List<Level> = [
     introduction: "Two rhythms mean two chambers, and pipes can run under water. Build what you'll "
       + "need on the far bank before you cross.",
     hint: "Covering C makes D build a bridge. Covering both E and A makes B build a ramp.",
+    trodden_vents: "BD",
     solution: actions("ddewwessssss.wwa.....ddddddwwwdddwdd"),
     deep_mud: 70,
     chambers: [ChamberPlan { vents: "CD", capacity: 3 }, ChamberPlan { vents: "EAB", capacity: 5 }],
@@ -81,6 +86,7 @@ pub const all: List<Level> = [
     introduction: "The gully swallows everything that the high vent coughs up. Mud always takes the "
       + "steepest way down, unless something is in the way.",
     hint: "Dam the gully with the stone, just south of A. Then go and stand on B.",
+    trodden_vents: "A",
     solution: actions("dsewwwwddddddsaedwaassssaas.wwwwwddddddddd"),
     deep_mud: 60,
     chambers: [ChamberPlan { vents: "BA", capacity: 6, inflow: 2 }],
@@ -100,6 +106,7 @@ pub const all: List<Level> = [
     introduction: "You'll need every stone on this hill, and you can't reach any of them yet.",
     hint: "The mud tries C, A, D and then B. Cap each vent once it has led you to a stone, "
       + "and stand on C again.",
+    trodden_vents: "ABD",
     solution: actions(".wddddd.awwwaawaaeddsseddssd....sasddsewaaewwd.........dwwwdddddd"),
     deep_mud: 110,
     chambers: [ChamberPlan { vents: "CADB", capacity: 6, inflow: 2 }],
@@ -119,6 +126,7 @@ pub const all: List<Level> = [
     introduction: "This hill is running out of mud, and B is throwing it in the lake. Learn what you "
       + "can, and then press R to do it properly.",
     hint: "Cap D and A without delay. Stand on B to stop the waste while C builds.",
+    trodden_vents: "BC",
     solution: actions("ddedddsewwdewwwwd.esaaaa..ddddddssddd"),
     deep_mud: 56,
     chambers: [
@@ -142,6 +150,7 @@ pub const all: List<Level> = [
       + "work is done.",
     hint: "Cover C and A for the first ramp, G and D for the second, and F and H for the "
       + "bridge.",
+    trodden_vents: "BEJ",
     solution: actions("..dsewwwedsssss......wwwwwaedddddesssesssa.wwddewwwddsdwdds.saasssdd"),
     deep_mud: 150,
     chambers: [

@@ -105,7 +105,7 @@ fn draw_cliffs(edit frame: Frame, spot: Spot, terrain: Ground) {
   }
 }
 
-table arrow(direction: Direction) -> Str {
+pub table arrow(direction: Direction) -> Str {
   :north => "↑"
   :east  => "→"
   :south => "↓"

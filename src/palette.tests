@@ -33,7 +33,7 @@ const supports: List<ColorSupport> = [:ansi16, :ansi256, :true_color]
 test "no terminal hides anything, on any page or any turn of a solution" {
   number = each(0..solutions.size)
   var player = Player.new()
-  for key in "??{number + 1}t{solutions[number]}q".chars {
+  for key in "??{number + 1}ttt{solutions[number]}q".chars {
     frame = player.press("{key}")
     for support in supports { expect hidden_text(frame, support) == "" }
   }

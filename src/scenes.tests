@@ -145,3 +145,37 @@ test "resizing neither answers the question nor hides it" with scenarios {
     expect shows(window.press(" "), hill[0], hill[23].trim())
   })
 }
+
+// The words in the three rows above the line of keys.
+fn remark(screen: Frame) -> Text {
+  screen.text().lines()[20..23].join(" ").words().list().join(" ")
+}
+
+test "each T shows the next tip, and a fourth takes them away" with scenarios {
+  with_window((edit window) => {
+    introduction = remark(window.press("3"))
+    expect remark(window.press("t")) == "Tip 1 of 3: The par solution walks on mud from B and D."
+    expect remark(window.press("t"))
+      == "Tip 2 of 3: Covering C makes D build a bridge. Covering both E and A makes B build a ramp."
+    expect remark(window.press("t")) == "Tip 3 of 3: [→]→E↑↑E↓↓↓↓↓↓.↑↑←.....→→→→→→↑↑↑→→→↑→→"
+    untipped = window.press("t")
+    expect remark(untipped) == introduction and untipped.text().contains("Turn 0 ")
+  })
+}
+
+test "after a turn, T begins again at the first tip" with scenarios {
+  with_window((edit window) => {
+    expect remark(window.press("1tt t")) == "Tip 1 of 3: The par solution walks on mud from B."
+  })
+}
+
+test "without color, the last tip marks her next move for as long as she follows it"
+    with scenarios {
+  with_window("NO_COLOR=1", (edit window) => {
+    expect remark(window.press("1ttt")) == "Tip 3 of 3: [↑]→→→......→→→→↓→→→→→↓"
+    expect remark(window.press(up + right + right)) == "Tip 3 of 3: ↑→→[→]......→→→→↓→→→→→↓"
+    expect remark(window.press(left)) == "Tip 3 of 3: ↑→→→......→→→→↓→→→→→↓"
+    expect remark(window.press("u")) == "Tip 3 of 3: ↑→→[→]......→→→→↓→→→→→↓"
+    expect remark(window.press("r")) == "Tip 3 of 3: [↑]→→→......→→→→↓→→→→→↓"
+  })
+}

@@ -96,7 +96,7 @@ fn compare_screens(number: Size, twin: Plans, keys: Str) -> Size {
 
 test "no screen on the way to a win depends on plumbing that hasn't shown itself" {
   number = each(0..solutions.size)
-  opening = "??{number + 1}t??"
+  opening = "??{number + 1}ttt??"
   twin = each(twins(levels.all[number].chambers))
   expect compare_screens(number, twin, opening + solutions[number]) >= opening.size
 }

@@ -2,12 +2,13 @@
 import extra/term_ui as ui
 import extra/tui { Event, Key, Run }
 import ./app { App }
-import ./game { Action }
+import ./game { Action, Game }
 import ./map_view
 import ./narration
 import ./notes_view
 import ./pages
-import ./palette { chalk, ember, gold, ink, pencil, sky }
+import ./palette { chalk, ember, gold, ink, pencil }
+import ./tips_view
 
 const screen_columns = 80
 const screen_rows = 24
@@ -178,7 +179,7 @@ fn press_on_hill(edit app: App, key: Key) {
   match key {
     :char('u') | :backspace => app.undo()
     :char('r') => app.restart()
-    :char('t') => app.ask_for_hint()
+    :char('t') => app.show_next_tip()
     :char('q') | :escape => app.page = :menu
     :enter if app.attempt().game.is_won() => app.visit(app.chosen + 1)
     else => {}
@@ -222,18 +223,30 @@ fn messages(app: App) {
   }
 
   ui.column(height: :fixed(2), () => ui.text(narration.of_turn(game)))
-  match app.notice {
-    some(:refused(refusal)) => ui.text(narration.of_refusal(refusal), style: ink(ember))
-    some(:hint) => ui.text(app.level().hint, style: ink(sky))
-    none if game.hill.is_spent() => ui.text(
-      "The hill has run out of mud. If there's no way across, press U to undo or R to restart.",
-      style: ink(ember),
-    )
-    none if game.is_hemmed_in() => ui.text(
-      "You're hemmed in. If waiting doesn't open a way out, press U to undo.",
-      style: ink(ember),
-    )
-    none => ui.text(app.level().introduction, style: ink(pencil))
+  if app.refusal is some(refusal) {
+    ui.text(narration.of_refusal(refusal), style: ink(ember))
+  } else if app.tip is some(tip) {
+    tips_view.show(tip, app.level(), app.attempt().actions)
+
+    // The solution stays as she plays, so it mustn't hide a warning. There's one row left for that.
+    if tip is :solution and warning(game) is some((trouble, _)) {
+      ui.label(trouble, style: ink(ember))
+    }
+  } else if warning(game) is some((trouble, advice)) {
+    ui.text("{trouble} {advice}", style: ink(ember))
+  } else {
+    ui.text(app.level().introduction, style: ink(pencil))
+  }
+}
+
+// What has gone wrong, and what she can do about it.
+fn warning(game: Game) -> (Str, Str)? {
+  if game.hill.is_spent() {
+    ("The hill has run out of mud.", "If there's no way across, press U to undo or R to restart.")
+  } else if game.is_hemmed_in() {
+    ("You're hemmed in.", "If waiting doesn't open a way out, press U to undo.")
+  } else {
+    none
   }
 }
 

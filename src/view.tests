@@ -47,14 +47,14 @@ test "on every page, a key does the same however the terminal sends it" {
 
 test "R restarts" { expect screen_after("ddr") == screen_after("") }
 
-test "T gives this hill's tip" {
-  expect screen_after("t").contains("Stand on A")
-  expect screen_from_menu("4t").contains("Dam the gully")
+test "the second T gives this hill's own tip" {
+  expect screen_after("tt").contains("Stand on A")
+  expect screen_from_menu("4tt").contains("Dam the gully")
 }
 
-test "a tip lasts until she moves, undoes, restarts or leaves" {
-  keys = each("d", "u", "r", "q1", "q2")
-  expect screen_after("dt{keys}") == screen_after("d{keys}")
+test "the first two tips last until she moves, undoes, restarts or leaves, and then begin again" {
+  keys = each("d", "e", "u", "r", "q1", "q2") + each("", "t")
+  expect screen_after("d{each("t", "tt")}{keys}") == screen_after("d{keys}")
 }
 
 test "Enter leaves a hill only after a win" { expect screen_after("dd\r") == screen_after("dd") }
@@ -143,7 +143,7 @@ test "in a small window the question is all that shows, and it wraps to fit" {
 
 test "any other key takes the question away, and does nothing else" {
   var player = Player.new()
-  screen = player.press(each("1wddd.t", "1wa", "1w?", "1wqs", "1{solutions[0]}")).runs()
+  screen = player.press(each("1wddd.t", "1tttw", "1wa", "1w?", "1wqs", "1{solutions[0]}")).runs()
   before = player.app
   player.session.resize((40, 10))
   expect player.press("q").text().contains("Quit?")
@@ -352,7 +352,7 @@ test "the key that closes the guide does nothing else" {
 test "everything fits on 80 by 24, on every turn of every solution" {
   number = each(0..solutions.size)
   var player = Player.new()
-  for key in "??{number + 1}t{solutions[number]}q".chars {
+  for key in "??{number + 1}ttt{solutions[number]}q".chars {
     expect not player.press("{key}").text().contains("…")
   }
 }
