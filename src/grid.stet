@@ -18,6 +18,19 @@ pub table Direction | across: Int | down: Int {
 // The spot's position in reading order.
 pub fn Spot.index(self) -> Size { @row * columns + @column }
 
+// Every spot, in reading order.
+pub const spots: List<Spot> =
+  List.filled_by(spot_count, i => Spot { column: i % columns, row: i / columns })
+
+// The number of steps between two spots, if nothing is in the way.
+pub fn Spot.distance(self, other: Spot) -> Int {
+  (@column - other.column).abs() + (@row - other.row).abs()
+}
+
+pub fn Spot.neighbors(self) -> List<Spot> {
+  Direction.all.filter_map(direction => @toward(direction))
+}
+
 // Returns none at the edge of the map.
 pub fn Spot.toward(self, direction: Direction) -> Spot? {
   column = try Column.of(@column + direction.across)
