@@ -11,8 +11,8 @@ pub data ChamberPlan { vents: Text, capacity: Units, inflow: Units = 1 }
 
 // A map has two characters for each tile. `~~` is water and `()` is a sinkhole. Any other is a
 // height from 1 to 9 and a mark: `@` for the start, `!` for the notebook, `*` for a stone, a vent's
-// capital letter, or `.` for nothing. Maps are only written in the source, so a mistake in one is
-// a panic.
+// capital letter, or `.` for nothing. Maps only come from the program itself, so a mistake in one
+// is a panic.
 pub fn Layout.read(map: Str, plans: [ChamberPlan], deep_mud: Size) -> Layout {
   var surface = Ground { tiles: [Tile { rock: 0 }; grid.spot_count] }
   var marks = Map<Char, List<Spot>>()
@@ -40,6 +40,22 @@ pub fn Layout.read(map: Str, plans: [ChamberPlan], deep_mud: Size) -> Layout {
     start: only_spot(marks, '@'),
     notebook: only_spot(marks, '!'),
     stones: marks.get('*') else [],
+  }
+}
+
+// Writes a map in the same notation. Only land can have a mark.
+pub fn write_map(terrain: Ground, marks: Map<Spot, Char>) -> Text {
+  tiles = grid.spots.map(spot => write_tile(terrain.at(spot).rock, marks.get(spot) else '.'))
+  tiles.chunks(grid.columns).map(row => row.join(" ")).join("\n")
+}
+
+fn write_tile(rock: RockLevel, mark: Char) -> Text {
+  if rock == ground.sinkhole_level {
+    "()"
+  } else if rock == ground.water_level {
+    "~~"
+  } else {
+    "{rock}{mark}"
   }
 }
 

@@ -3,6 +3,7 @@ import sim
 import tasks
 import ./game { Game }
 import ./helpers { strip_game }
+import ./levels
 import ./notes
 
 test "a map gives each tile's height, and where everything starts" {
@@ -76,4 +77,13 @@ test "a tile is either refused, or read as just what was written" {
 test "plans are accepted just when they list each vent on the map once, and nothing else" {
   plans = each("", "A", "B", "@", "*") + each("", " ") + each("A", "B") + each("", "A", " B", "!")
   expect (accepted("1@ 1! 1* 1A 1B", plans) is not none) == (plans.replace(" ", "") is "AB" | "BA")
+}
+
+test "a map is written as it was read" {
+  level = levels.all[each(0..levels.all.size)]
+  game = level.start()
+  var marks = Map.of(notes.sightings(game), vent => (vent.spot, vent.name))
+  (marks[game.geologist], marks[game.notebook]) = ('@', '!')
+  for stone in game.stones { marks[stone] = '*' }
+  expect write_map(game.hill.ground, marks) == level.map
 }
