@@ -15,6 +15,13 @@ pub table Direction | across: Int | down: Int {
   west              | -1          | 0
 }
 
+pub table Direction.opposite(self) -> Direction {
+  :north => :south
+  :east  => :west
+  :south => :north
+  :west  => :east
+}
+
 // The spot's position in reading order.
 pub fn Spot.index(self) -> Size { @row * columns + @column }
 
