@@ -118,6 +118,20 @@ pub fn Country.roll(edit dice: Dice, profile: Profile, heading: Direction) -> Co
   Country { ground: with_knolls(edit dice, floors), stretches, barriers }
 }
 
+// Whether there's enough of each to be seen: water, slopes and cliffs.
+pub fn is_varied(terrain: Ground) -> Bool {
+  var climbs = List<Int>()
+  for from in grid.spots.filter(spot => terrain.at(spot).is_firm()) {
+    for to in from.neighbors() {
+      climbs.push(terrain.at(to).height() - terrain.at(from).height())
+    }
+  }
+
+  terrain.tiles.count(tile => tile.surface() is :water) >= 6
+    and climbs.count(climb => climb == 1) >= 15
+    and climbs.count(climb => climb > 1) >= 5
+}
+
 // Raises the land by up to two levels. It stays low beside water, so that a bridge can be reached,
 // and at the foot of a cliff, so that the cliff stays one.
 fn with_knolls(edit dice: Dice, floors: [Int; spot_count]) -> Ground {

@@ -95,7 +95,8 @@ pub fn Draft.roll(edit dice: Dice, country: Country) -> Draft? {
   // She can stand on one rival, and needs a stone for each of the others.
   var marks = Map.of_pairs([(landmarks[0], '@'), (notebook, '!')]), stone_count = 0
   for i, crossing in crossings {
-    while stone_count < max(crossing.rivals.size - dice.pick([1, 1, 0]), 1) {
+    wanted = max(crossing.rivals.size - dice.pick([1, 1, 0]), 1)
+    while stone_count < wanted {
       marks[try sketch.place(edit dice, dice.pick(stretches[..=i]))] = '*'
       stone_count += 1
     }

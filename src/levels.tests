@@ -1,10 +1,8 @@
 import ./attempt { Attempt }
 import ./game { Action }
-import ./grid { Direction, Spot }
-import ./ground { Ground }
 import ./helpers { solutions }
-import ./hill { Hill }
 import ./model
+import ./patience
 
 test "every hill can be won in par" {
   number = each(0..all.size)
@@ -16,42 +14,12 @@ test "every hill can be won in par" {
 }
 
 test "waiting never opens a way to the notebook" {
-  var game = all[each(0..all.size)].start(), earlier = List<Hill>()
-
-  // Once the hill is as it was on an earlier turn, it can only repeat itself.
-  loop {
-    expect not game.reachable().has(game.notebook)
-    game.play(:wait)
-    if earlier.has(game.hill) { break }
-    earlier.push(game.hill)
-  }
+  patience.check_waiting_fails(all[each(0..all.size)].start())
 }
 
-// Where she could be after one more step or wait, if she's at any of these spots.
-fn within_a_step(spots: Set<Spot>, terrain: Ground) -> Set<Spot> {
-  var next = copy spots
-  for from in spots {
-    for direction in Direction.all {
-      to = from.toward(direction) else continue
-      if terrain.at(to).is_firm() and not terrain.is_cliff(from, to) { next.add(to) }
-    }
-  }
-
-  next
-}
-
-// A way could open a piece at a time, and never be whole on any one turn.
 test "nor does any timing of her steps, if she leaves the mud alone" {
-  game = all[each(0..all.size)].start()
-  var hill = game.hill, spots = Set.of([game.geologist]), earlier = List<(Hill, Set<Spot>)>()
-  while not earlier.has((hill, spots)) {
-    earlier.push((hill, spots))
-    spots = within_a_step(spots, hill.ground)
-    expect not spots.has(game.notebook)
-    hill.take_turn(game.stones)
-  }
-
-  expect spots.size > 20  // A search that never left the start would show nothing.
+  // A search that never left the start would show nothing.
+  expect patience.check_timing_fails(all[each(0..all.size)].start()) > 20
 }
 
 test "every hill agrees with the model, on its solution" {

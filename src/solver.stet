@@ -53,7 +53,9 @@ fn Search.cover(edit self, trial: Trial, stage: Stage, later: [Crossing]) {
     for vent in uncovered {
       var capped = copy carrying
       capped.use_stone_at(vent, @most_turns) catch _ { continue }
-      @cover(capped, Stage { ..stage, capped: stage.capped + [vent] }, later)
+      var next = copy stage
+      next.capped.push(vent)
+      @cover(capped, next, later)
     }
   }
 }
@@ -95,8 +97,8 @@ fn Trial.wait_for(edit self, crossing: Crossing, most_turns: Int) {
   }
 }
 
-pub fn wins(take start: Game, actions: [Action]) -> Bool {
-  var game = start
+pub fn wins(start: Game, actions: [Action]) -> Bool {
+  var game = copy start
   for action in actions {
     game.play(action) catch _ { return false }
   }

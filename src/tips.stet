@@ -1,6 +1,8 @@
 // The tips that a stuck player can ask for, from a nudge to the whole answer.
+import ./country { Structure }
 import ./game { Action, Game }
 import ./grid { Spot }
+import ./ground
 import ./levels { Level }
 
 pub table Tip | number: Int {
@@ -19,12 +21,27 @@ pub table after(shown: Tip?) -> Tip? {
 
 pub fn Tip.heading(self) -> Text { "Tip {@number} of {Tip.all.size}: " }
 
-// The vents whose mud she walks on as she plays a solution, in alphabetical order.
-pub fn trodden_vents(take start: Game, solution: [Action]) -> Text {
-  var game = start, sources = Map<Spot, Set<Char>>(), trodden = Set<Char>()
+// For each vent whose mud she walks on, what that mud serves as, if it's more than just ground.
+pub type Footings = Map<Char, Set<Structure>>
+
+// Plays a solution. Returns none if she walks where two vents' mud has mixed, since it's then
+// unclear which of them she needs.
+pub fn footings(take start: Game, solution: [Action]) -> Footings? {
+  var game = start, sources = Map<Spot, Set<Char>>(), found: Footings = Map()
   for action in solution {
+    from = game.geologist
     game.play(action) catch _ { panic("a move of the solution is refused") }
-    if sources.get(game.geologist) is some(names) { trodden.add_all(names) }
+    for (here, there) in [(from, game.geologist), (game.geologist, from)] {
+      names = sources.get(here) else continue
+      [name] = names.keys() else return none
+      edit roles = found.get_or_insert(name, Set())
+      rock = game.hill.ground.at(here).rock
+      if rock == ground.water_level { roles.add(:bridge) }
+
+      // A bank two levels above the water is no cliff, since any bridge leads onto it.
+      if game.hill.ground.at(there).rock > max(rock, 1) + 1 { roles.add(:ramp) }
+    }
+
     for eruption in game.hill.chambers.filter_map(chamber => chamber.eruption) {
       for flow in game.hill.flows {
         if (flow.passed.first() else flow.end) == eruption.vent.spot {
@@ -34,7 +51,11 @@ pub fn trodden_vents(take start: Game, solution: [Action]) -> Text {
     }
   }
 
-  trodden.keys().sorted().map(name => "{name}").join("")
+  found
+}
+
+pub fn trodden_vents(found: Footings) -> Text {
+  found.keys().sorted().map(name => "{name}").join("")
 }
 
 pub fn of_vents(level: Level) -> Text {
