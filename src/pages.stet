@@ -1,7 +1,7 @@
 // The two pages that aren't a hill: the list of hills, and the field guide.
 import extra/term_ui as ui
 import extra/tui { Run, Style }
-import ./app { App }
+import ./app { App, HillId, wild_line }
 import ./notes_view { mark }
 import ./palette { badge, chalk, ember, gold, ink, pencil, sky }
 
@@ -47,12 +47,24 @@ pub fn menu(app: App, beat: Size) {
   ui.label("You've left your notebook on the far side of a mud volcano. Again.", align: :center)
   ui.label("")
   ui.label("")
-  for i, level in app.levels {
-    record = if app.attempts[i].fewest_turns is some(turns) { "won in {turns}" } else { "" }
-    (pointer, style) = if i == app.chosen { ("@", badge(sky)) } else { (" ", ink(chalk)) }
-    text = " {pointer} {i + 1}. {level.name.pad_end(20)} par {level.par()}   {record.pad_end(11)}"
-    centered_runs([Run { text, style }])
+  for i in 0..wild_line { menu_line(app, i, app.levels[:named(i)].name, :named(i)) }
+  if app.last_wild is some(number) {
+    menu_line(app, wild_line, "Wild hills ({number})", :wild(number))
+  } else {
+    menu_line(app, wild_line, "Wild hills", none)
   }
+}
+
+fn menu_line(app: App, line: Size, name: Str, hill: HillId?) {
+  var par = "", record = ""
+  if hill is some(id) {
+    par = "par {app.levels[id].par()}"
+    if app.attempts[id].fewest_turns is some(turns) { record = "won in {turns}" }
+  }
+
+  (pointer, style) = if line == app.chosen { ("@", badge(sky)) } else { (" ", ink(chalk)) }
+  text = " {pointer} {line + 1}. {name.pad_end(20)} {par.pad_end(8)} {record.pad_end(11)}"
+  centered_runs([Run { text, style }])
 }
 
 const geologist = Run { text: "@", style: badge(sky) }

@@ -179,3 +179,67 @@ test "without color, the last tip marks her next move for as long as she follows
     expect remark(window.press("r")) == "Tip 3 of 3: [↑]→→→......→→→→↓→→→→→↓"
   })
 }
+
+const backspace = "\x7f"
+
+// Whether the screen has this wild hill, at this turn.
+fn is_on(screen: Frame, number: Int, turn: Int) -> Bool {
+  title = screen.text().lines()[0]
+  title.starts_with(" Wild hill {number}  ") and title.contains("Turn {turn} ")
+}
+
+test "she opens a wild hill by up to three digits, or else the last one" with scenarios {
+  with_window((edit window) => {
+    expect is_on(window.press("8\r"), 1, 0)
+    expect is_on(window.press("q84275{backspace}\r"), 42, 0)
+    expect is_on(window.press("q8\r"), 42, 0)
+  })
+}
+
+test "zero is refused, and asking for it is no turn" with scenarios {
+  with_window((edit window) => {
+    expect shows(window.press("80\r"), "@ 8. Wild hills", "Wild hill number (1 to 999): 0")
+    expect shows(window.press("q"), "@ 8. Wild hills", menu_keys)
+    _ = window.press("q")
+    expect window.program.exit_code() == 0
+  })
+}
+
+// Reads the last tip off the screen, plays it, and returns its length.
+fn Window.follow_tip(edit self) -> Size {
+  keys =
+    Map.of_pairs([('↑', up), ('→', right), ('↓', "\x1b[B"), ('←', left), ('.', "."), ('E', "E")])
+  moves = remark(@press("ttt")).char_list().filter_map(symbol => keys.get(symbol))
+  screen = @press(moves.join("")).text()
+
+  // A refused move would have taken no turn.
+  expect screen.contains("That took {moves.size} turns, right on par.")
+  expect screen.contains("Your notebook says")
+  moves.size
+}
+
+test "the last tip wins a wild hill, and the menu then gives her score" with scenarios {
+  (number, key) = each((42, "q"), (999, "\r"))
+  with_window((edit window) => {
+    _ = window.press("8{number}\r")
+    par = window.follow_tip()
+    menu = window.press(key)
+    expect shows(menu, "@ 8. Wild hills ({number})", menu_keys)
+    expect menu.text().lines()[19].contains("par {par}   won in {par}")
+  })
+}
+
+test "each wild hill keeps its own position and undo" with scenarios {
+  with_window((edit window) => {
+    expect is_on(window.press("87\r     "), 7, 5)
+    second = window.press("q88\r")
+    expect is_on(second, 8, 0) and second.text().contains("Nothing yet.")
+    expect is_on(window.press("q8007\r"), 7, 5) and is_on(window.press("u"), 7, 4)
+    expect shows(window.press("qq"), "@ 8. Wild hills", question)
+
+    // This program opens hill 8 first, and is looked at after just as long, for the ripples' sake.
+    var other = Window.open()
+    _ = other.press("")
+    expect other.press("88\r").text() == second.text()
+  })
+}

@@ -81,8 +81,8 @@ fn compare_screens(number: Size, twin: Plans, keys: Str) -> Size {
   var real = Player.new(), other = Player.new(hills: hills)
   for typed, key in keys.char_list() {
     (screen, other_screen) = (real.press("{key}"), other.press("{key}"))
-    game = real.app.attempts[number].game
-    if game.is_won() or Evidence.of(game) != Evidence.of(other.app.attempts[number].game) {
+    game = real.app.attempts[:named(number)].game
+    if game.is_won() or Evidence.of(game) != Evidence.of(other.app.attempts[:named(number)].game) {
       return typed
     }
 

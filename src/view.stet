@@ -9,9 +9,11 @@ import ./notes_view
 import ./pages
 import ./palette { chalk, ember, gold, ink, pencil }
 import ./tips_view
+import ./wild
 
 const screen_columns = 80
 const screen_rows = 24
+const most_digits = 3
 const beat_length = 250ms
 const quit_question = "Quit? Nothing is saved. Y quits, and any other key stays."
 
@@ -45,12 +47,18 @@ fn show_page(app: App) {
   beat = ui.elapsed().ms() / beat_length.ms()
   match app.page {
     _ if app.is_reading_guide => pages.guide()
-    :menu => pages.menu(app, beat)
+    :menu | :number_question(_) => pages.menu(app, beat)
     :hill => show_hill(app, beat)
   }
 
   ui.spacer()
-  if app.is_asking_to_quit { show_quit_question() } else { key_bar(key_help(app)) }
+  if app.is_asking_to_quit {
+    show_quit_question()
+  } else if app.page is :number_question(digits) {
+    ui.label("Wild hill number (1 to {wild.count}): {digits}", style: ink(gold, bold: true))
+  } else {
+    key_bar(key_help(app))
+  }
 }
 
 fn show_quit_question() { ui.text(quit_question, style: ink(gold, bold: true)) }
@@ -58,6 +66,7 @@ fn show_quit_question() { ui.text(quit_question, style: ink(gold, bold: true)) }
 fn key_help(app: App) -> List<(Str, Str)> {
   match app.page {
     _ if app.is_reading_guide => [("Any key", "back")]
+    :number_question(_) => []
     :menu => [("↑↓", "choose"), ("Enter", "set out"), ("?", "guide"), ("Q", "quit")]
     :hill if app.attempt().game.is_won() => [("Enter", "go on"), ("R", "try again"), ("Q", "menu")]
     :hill => [
@@ -158,6 +167,7 @@ table action_for(key: Key) -> Action? {
 fn press(edit app: App, key: Key) {
   match app.page {
     _ if app.is_reading_guide => app.is_reading_guide = false
+    :number_question(digits) => press_in_number_question(edit app, digits, key)
     _ if key is :char('?') => app.is_reading_guide = true
     :menu => press_in_menu(edit app, key)
     :hill => press_on_hill(edit app, key)
@@ -167,11 +177,26 @@ fn press(edit app: App, key: Key) {
 fn press_in_menu(edit app: App, key: Key) {
   if action_for(key) is some(:walk(direction)) { return app.choose(app.chosen + direction.down) }
   match key {
-    :enter | :char(' ') => app.visit(app.chosen)
+    :enter | :char(' ') => app.open_line(app.chosen)
     :char('q') => quit_or_ask(edit app)
-    :char(digit) if digit.to_digit(10) is some(number) => app.visit(Int(number) - 1)
+    :char(digit) if digit.to_digit(10) is some(number) => app.open_line(Int(number) - 1)
     else => {}
   }
+}
+
+fn press_in_number_question(edit app: App, take digits: Text, key: Key) {
+  match key {
+    :enter => return app.open_wild(digits)
+    :char('q') | :escape => {
+      app.page = :menu
+      return
+    }
+    :backspace => _ = digits.pop()
+    :char(digit) if digit.is_digit() and digits.size < most_digits => digits.push_char(digit)
+    else => {}
+  }
+
+  app.page = :number_question(digits)
 }
 
 fn press_on_hill(edit app: App, key: Key) {
@@ -181,7 +206,7 @@ fn press_on_hill(edit app: App, key: Key) {
     :char('r') => app.restart()
     :char('t') => app.show_next_tip()
     :char('q') | :escape => app.page = :menu
-    :enter if app.attempt().game.is_won() => app.visit(app.chosen + 1)
+    :enter if app.attempt().game.is_won() => app.go_on()
     else => {}
   }
 }
@@ -203,7 +228,8 @@ fn show_hill(app: App, beat: Size) {
 fn status_bar(app: App) {
   game = app.attempt().game
   ui.row(gap: 3, () => {
-    ui.label("{app.chosen + 1}. {app.level().name}", style: ink(gold, bold: true))
+    number = if app.current is :named(index) { "{index + 1}. " } else { "" }
+    ui.label("{number}{app.level().name}", style: ink(gold, bold: true))
     ui.spacer()
     if game.is_carrying {
       ui.label("● in hand", style: ink(chalk, bold: true))

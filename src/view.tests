@@ -1,4 +1,4 @@
-import ./helpers { solutions }
+import ./helpers { keys_for, solutions }
 import ./levels
 import ./player { Player }
 
@@ -143,7 +143,8 @@ test "in a small window the question is all that shows, and it wraps to fit" {
 
 test "any other key takes the question away, and does nothing else" {
   var player = Player.new()
-  screen = player.press(each("1wddd.t", "1tttw", "1wa", "1w?", "1wqs", "1{solutions[0]}")).runs()
+  screen =
+    player.press(each("1wddd.t", "1tttw", "1wa", "1w?", "1wqs", "1wq84", "1{solutions[0]}")).runs()
   before = player.app
   player.session.resize((40, 10))
   expect player.press("q").text().contains("Quit?")
@@ -176,7 +177,7 @@ test "any other key takes the question away, and does nothing else" {
 test "whatever she types and however she resizes, Q quits and asks just when it should" (
   choices: List<u8>,
 ) {
-  keys = "qqqqyYwa.ur?12\r\t<>".char_list()  // < shrinks the window, and > enlarges it.
+  keys = "qqqqyYwa.ur?128\r\t<>".char_list()  // < shrinks the window, and > enlarges it.
   var player = Player.new(), is_small = false, has_moved = false, is_asked = false
   for choice in choices {
     key = keys[choice % keys.size]
@@ -199,7 +200,7 @@ test "whatever she types and however she resizes, Q quits and asks just when it 
     expect player.session.has_quit() == should_quit
     if should_quit { return }
     expect screen.contains("Quit?") == is_asked
-    has_moved = has_moved or player.app.attempts.any(attempt => attempt.game.turn > 0)
+    has_moved = has_moved or player.app.attempts.any((_, attempt) => attempt.game.turn > 0)
   }
 }
 
@@ -319,8 +320,9 @@ test "winning each hill leads to the next, and the last to the scores" {
 }
 
 test "the menu stops at its ends, and takes a hill's number" {
-  expect screen_from_menu("w089") == screen_from_menu("")
-  expect screen_from_menu("sssssssss\r") == screen_from_menu("7")
+  expect screen_from_menu("w09") == screen_from_menu("")
+  expect screen_from_menu("ssssss\r") == screen_from_menu("7")
+  expect screen_from_menu("sssssssss" + each("\r", " ")) == screen_from_menu("8")
 }
 
 test "the menu points at the chosen hill, and Space opens it too" {
@@ -361,4 +363,92 @@ test "no keys can break the screen" (number: app.LevelIndex, choices: List<u8>) 
   keys = "wasddd..eeurt?\r".char_list()
   typed = choices.map(choice => "{keys[choice % keys.size]}").join("")
   expect not screen_from_menu("{number + 1}{typed}").contains("…")
+}
+
+// The last line of the screen.
+fn question_after(keys: Str) -> Text { "{screen_from_menu(keys).lines()[23].trim()}" }
+
+test question_after {
+  "8"            => "Wild hill number (1 to 999):"
+  "84275"        => "Wild hill number (1 to 999): 427"
+  "8427\x7f\x08" => "Wild hill number (1 to 999): 4"
+  "8\x7f9"       => "Wild hill number (1 to 999): 9"
+  "8000\r"       => "Wild hill number (1 to 999): 000"
+  "84q8"         => "Wild hill number (1 to 999):"
+}
+
+test "the question about a number takes the place of the line of keys, and of nothing else" {
+  expect screen_from_menu("8").lines()[..23] == screen_from_menu("sssssss").lines()[..23]
+  expect screen_from_menu("").contains("  8. Wild hills")
+}
+
+test "at that question, other plain keys do nothing" {
+  key = each("?", " ", "w", "s", "u", "t", "y", "-", ".", "٣", "\t", "\x1b[A", "\x1b[3~")
+  expect screen_from_menu("84{key}") == screen_from_menu("84")
+}
+
+test "Q and Escape go back from it to the menu" {
+  var player = Player.new()
+  _ = player.press("84")
+  player.session.send_event(:key(each(Key.char('q'), :char('Q'), :escape), :plain))
+  expect player.press("").text() == screen_from_menu("sssssss") and not player.session.has_quit()
+}
+
+fn wild_solution(number: wild.Number) -> Text { keys_for(wild.level(number).solution) }
+
+test "after a win on a wild hill, Enter opens the next, which is then the one she last opened" {
+  keys = "841\r{wild_solution(41)}\r"
+  expect screen_from_menu(keys + each("", "q8\r", "q3q8\r")) == screen_from_menu("842\r")
+}
+
+test "a wild hill keeps its best score, and starts again once it's won" {
+  par = wild.level(5).par()
+  keys = "85\r{wild_solution(5)}\r"
+  expect not screen_from_menu("{keys}q").contains("won in")
+  expect screen_from_menu("{keys}q85\r").contains("Turn 0 ")
+  expect screen_from_menu("{keys}q85\rq").contains("par {par}   won in {par}")
+}
+
+// The wild hill with the longest par.
+const longest = 895
+
+test "the menu's lines stay in line, even for a par of three digits" {
+  lines = screen_from_menu("8{longest}\r{wild_solution(longest)}q").lines()
+  expect lines[18..20] == [
+    "                   7. The Hiccuping Hill   par 68",
+    "                 @ 8. Wild hills (895)     par 111  won in 111",
+  ]
+}
+
+test "nothing is cut off on a wild hill, on any turn of its solution" {
+  number = each(1, 2, 3, 5, longest, wild.count)
+  var player = Player.new()
+  for key in "8{number}\rttt{wild_solution(number)}q".chars {
+    expect not player.press("{key}").text().contains("…")
+  }
+}
+
+type Visited = first | seventh | wild_1 | wild_7 | wild_999
+
+table keys_to_open(hill: Visited) -> Str {
+  :first    => "1"
+  :seventh  => "7"
+  :wild_1   => "81\r"
+  :wild_7   => "8007\r"
+  :wild_999 => "8999\r"
+}
+
+type Visits = List<(Visited, List<u8>)> where it.size <= 6
+
+test "each hill ends up as it would if she had played no other" (visits: Visits, watched: Visited) {
+  keys = "wasd....eurt".char_list()
+  var roaming = Player.new(), loyal = Player.new()
+  for (hill, choices) in visits {
+    typed = choices.map(choice => "{keys[choice % keys.size]}").join("")
+    _ = roaming.press("{keys_to_open(hill)}{typed}q")
+    if hill == watched { _ = loyal.press("{keys_to_open(hill)}{typed}q") }
+  }
+
+  expect roaming.press(keys_to_open(watched)).runs() == loyal.press(keys_to_open(watched)).runs()
+  expect roaming.app.attempt() == loyal.app.attempt() and roaming.app.level() == loyal.app.level()
 }

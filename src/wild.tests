@@ -80,6 +80,7 @@ fn check_hint(hill: Level) {
     previous = word
   }
 
+  expect hill.hint.size <= 2 * 78  // With its heading, it then fits in the three rows that it has.
   expect builders.sorted().join("") == hill.trodden_vents
   expect hill.hint.count("cap ") * 2 == hill.solution.count(action => action is :stone)
 }

@@ -1,5 +1,5 @@
 // Types into the built program, PROGRAM, on a terminal of its own, and checks what it draws.
-// It wins the first hill and quits, answering the question about that.
+// It wins the first hill, opens every wild one, and quits, answering the question about that.
 import exec
 import net
 import settings
@@ -34,6 +34,13 @@ fn main() {
   wait_for(terminal, edit screen, "right on par")
   terminal.add("q".bytes)
   wait_for(terminal, edit screen, "won in 21")
+  for number in 1..=999 {
+    terminal.add("8{number}\r".bytes)
+    wait_for(terminal, edit screen, "Wild hill {number} ")
+    terminal.add("q".bytes)
+    wait_for(terminal, edit screen, "Wild hills ({number})")
+  }
+
   terminal.add("q".bytes)
   wait_for(terminal, edit screen, "Quit? Nothing is saved.")
   terminal.add("y".bytes)
