@@ -40,6 +40,16 @@ pub spec fn App.is_same_but_for_asking(self, before: App) -> Bool {
   identical(self, App { ..before, is_asking_to_quit: @is_asking_to_quit })
 }
 
+// Every hill but the one that she's now on is as it was: her position, undo, notes and score, and
+// the puzzle itself.
+pub spec fn App.keeps_other_hills(self, before: App) -> Bool {
+  every id: HillId {
+    id == @current
+      or (identical(@attempts.get(id), before.attempts.get(id))
+        and identical(@levels.get(id), before.levels.get(id)))
+  }
+}
+
 pub fn App.new(hills: [Level] = levels.all) -> App {
   require hills.size == levels.all.size
 
@@ -130,6 +140,8 @@ fn App.clear_remarks(edit self) {
 }
 
 pub fn App.show_next_tip(edit self) {
+  claim identical(self, App { ..old self, refusal: @refusal, tip: @tip })
+
   if @attempt().game.is_won() { return }
   (@refusal, @tip) = (none, tips.after(@tip))
 }

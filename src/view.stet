@@ -104,6 +104,9 @@ fn respond(edit app: App, event: Event, has_room: Bool) -> Bool {
 
   claim if old app.has_taken_turn { app.has_taken_turn }
 
+  // Nothing that she does on one hill changes another.
+  claim app.keeps_other_hills(old app)
+
   // Neither asking nor answering changes anything else.
   claim if old app.is_asking_to_quit or app.is_asking_to_quit {
     app.is_same_but_for_asking(old app)

@@ -24,6 +24,8 @@ const introduction =
 // Any change to how the dice are used, here or in the modules below, changes the hills that players
 // know by number.
 pub fn level(number: Number) -> Level uses nothing {
+  claim is_fair(result)
+
   var dice = Dice.new(number)
 
   // This is chosen just once, or the kinds of hill that are easy to draft would crowd out the rest.

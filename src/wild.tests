@@ -125,6 +125,15 @@ test "every wild hill has what it should, is won in par as its tips say, and isn
   }
 }
 
+test "a wild hill agrees with the model after she strays" (
+  number: Number,
+  followed: u8,
+  strayed: List<Action>,
+) {
+  hill = level(number)
+  model.check_against_model(hill.start(), hill.solution.first_items(followed) + strayed)
+}
+
 // If this fails after a change to how hills are made, players' numbers no longer mean what they
 // did.
 test "no two have the same ground, and each number gives the hill that it always has" {
