@@ -1,5 +1,11 @@
 # Notes
 
+## Open question
+Should the marks show all of a vent's mud before she knows how much it gives? That would tell her
+what its chamber holds, and so hint at which chamber it's in, which rule 8 forbids. On The Leak, for
+example, nothing else at turn 3 says whether B will give 3 units or 6. So rule 8 is kept, and until
+she knows, only the first unit's tile is marked (see Marks). Marking them all means loosening rule 8.
+
 ## Rules that must always hold
 1. A full chamber erupts through its least resistant open vent, and through no other.
 2. No mud is ever made or lost. It moves in whole units between the underground and the surface.
@@ -22,6 +28,9 @@
 14. A number always gives the same wild hill, whatever she played before, on every run and every
     machine.
 15. Nothing that she does on one hill changes another, or her notes on it.
+16. No mark is false. If she waits and just one vent erupts, some of its mud lands on, or sinks into,
+    every tile that was marked for it.
+17. No mark shows unless an uncovered vent is bubbling.
 
 ## Other rules that a player would notice
 - In a turn she acts first, then mud dries, and then each chamber either erupts or fills.
@@ -89,3 +98,16 @@
 - While her turns so far match the third tip, its next move is in brackets.
 - A warning that the mud has run out, or that she's hemmed in, shows under the third tip, without
   its advice.
+
+### Marks
+- While a vent is bubbling and uncovered, a `×` marks each tile where she can expect its mud to land.
+  A sinkhole that would swallow some is marked, and a tile that it would only run over isn't.
+- Each such vent is taken by itself, on the ground as it is, with her and the stones where they are.
+  That goes for two of one chamber too, though only one will erupt. A tile gets one mark at most.
+- She knows how much a vent gives once it has erupted or knocked, or she has won its hill and seen the
+  notebook. Like her links, that outlasts an undo and a restart. Until then she can only count on one
+  unit. What she might work out from the count of deep mud, or from a tip, isn't done for her.
+- Marks need no key and take no turn. They follow every move, undo and restart, on every hill, and
+  none shows after a win.
+- They show without color, and hide no height, vent, stone or arrow, nor her or the notebook. A mark
+  is in its tile's lower right corner, or the upper right if the height has two digits.
