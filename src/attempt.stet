@@ -1,5 +1,7 @@
 // A player's time on one hill: the game so far, the notes on it, and the way back.
+import ./forecast { Forecast }
 import ./game { Action, Game }
+import ./grid { Spot }
 import ./links { Links }
 import ./notes { Rhythms }
 
@@ -9,6 +11,7 @@ pub type Attempt {
   pub readonly rhythms: Rhythms,
   // The plumbing never changes, so what she has learned outlasts an undo or a restart.
   pub readonly links: Links,
+  pub readonly forecast: Forecast,
   pub readonly fewest_turns: Size? = none,
   // Undo replays these from the start, which is far smaller than keeping every turn's game.
   pub readonly actions: List<Action> = [],
@@ -23,8 +26,16 @@ pub type Attempt {
   claim every method { @links.includes(old @links) }
 
 pub fn Attempt.new(start: Game) -> Attempt {
-  Attempt { start, game: start, rhythms: Rhythms.new(start), links: Links.new() }
+  Attempt {
+    start,
+    game: start,
+    rhythms: Rhythms.new(start),
+    links: Links.new(),
+    forecast: Forecast.new(),
+  }
 }
+
+pub fn Attempt.marks(self) -> Set<Spot> { @forecast.marks(@game) }
 
 pub fn Attempt.play(edit self, action: Action) {
   claim terminates
@@ -37,6 +48,7 @@ pub fn Attempt.play(edit self, action: Action) {
   @actions.push(action)
   @rhythms.observe(@game)
   @links.observe(@game)
+  @forecast.observe(@game)
   if @game.is_won() {
     @fewest_turns = min(@game.turn, @fewest_turns else @game.turn)
   }

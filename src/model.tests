@@ -1,5 +1,6 @@
 // A plain model of the game, written from SPEC.md and NOTES.md. It copies a game's starting
 // position, and after that calls none of the game's code.
+import ./forecast { Forecast }
 import ./game { Action, Game }
 import ./grid { Spot }
 import ./helpers { yard_game }
@@ -27,6 +28,8 @@ data Model {
   stones: Set<Place>,
   is_carrying: Bool = false,
   turn: Int = 0,
+  // The amount that she has been told for each vent.
+  amounts: Map<Place, Int> = Map(),
 }
 
 fn Model.of(game: Game) -> Model {
@@ -80,7 +83,8 @@ fn Model.act(edit self, action: Action) -> Bool {
 
 fn Model.height(self, place: Place) -> Int { @heights.get(place) else panic("off the map") }
 
-fn Model.roll(edit self, from: Place) {
+// Returns where the unit lands or sinks.
+fn Model.roll(edit self, from: Place) -> Place {
   (x, y) = from
   lower = [(x, y - 1), (x + 1, y), (x, y + 1), (x - 1, y)].filter(
     to => @heights.has(to) and @is_open(to) and @height(to) < @height(from)
@@ -92,6 +96,8 @@ fn Model.roll(edit self, from: Place) {
     @heights[from] = @height(from) + 1
     @dry_on_turn[from] = @turn + 3
   }
+
+  from
 }
 
 fn Model.pass_time(edit self) {
@@ -100,7 +106,11 @@ fn Model.pass_time(edit self) {
     var chamber = @chambers[i]
     outlet = chamber.vents.first_where(vent => @is_open(vent))
     if outlet is some(vent) and chamber.warned.has(vent) {
-      for _ in 0..chamber.mud { @roll(vent) }
+      for _ in 0..chamber.mud { _ = @roll(vent) }
+      for other in chamber.vents {
+        if other == vent or not @is_open(other) { @amounts[other] = chamber.mud }
+      }
+
       chamber.mud = 0
       chamber.warned = Set()
     } else {
@@ -117,13 +127,25 @@ fn Model.pass_time(edit self) {
   }
 }
 
+fn Model.marks(self) -> Set<Place> {
+  var marks = Set<Place>()
+  for vent in @chambers.flat_map(chamber => chamber.warned.keys()) {
+    if @geologist == @notebook or not @is_open(vent) { continue }
+    var imagined = copy self
+    for _ in 0..(@amounts.get(vent) else 1) { marks.add(imagined.roll(vent)) }
+  }
+
+  marks
+}
+
 // Plays the same actions on a game and on the model, and compares them after each.
 pub fn check_against_model(take start: Game, actions: [Action]) {
-  var game = start, model = Model.of(game)
+  var game = start, model = Model.of(game), forecast = Forecast.new()
   for action in actions {
     if model.act(action) {
       model.pass_time()
       game.play(action)
+      forecast.observe(game)
     } else {
       expect game.play(action) fails _
     }
@@ -132,6 +154,7 @@ pub fn check_against_model(take start: Game, actions: [Action]) {
     expect seen.heights == model.heights and seen.deep_mud == model.deep_mud
     expect seen.geologist == model.geologist and seen.stones == model.stones
     expect game.turn == model.turn
+    expect Set.of(forecast.marks(game).map(place_of)) == model.marks()
     for i, tile in game.hill.ground.tiles {
       expect (tile.wet_turns > 0) == model.is_wet((i % 13, i / 13))
     }

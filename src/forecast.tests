@@ -1,0 +1,61 @@
+import ./attempt { Attempt }
+import ./helpers { strip_game }
+import ./levels
+import ./moves { actions }
+
+fn attempt_after(start: Game, keys: Str) -> Attempt {
+  var attempt = Attempt.new(start)
+  for key in keys.chars {
+    match key {
+      'u' => attempt.undo()
+      'r' => attempt.restart()
+      else => attempt.play(actions("{key}")[0])
+    }
+  }
+
+  attempt
+}
+
+// Each is a column and a row, counted from 1.
+fn marks_after(start: Game, keys: Str) -> List<(Int, Int)> {
+  attempt_after(start, keys).marks().map(spot => (spot.column + 1, spot.row + 1)).sorted()
+}
+
+fn first_hill_after(keys: Str) -> List<(Int, Int)> { marks_after(levels.all[0].start(), keys) }
+
+// Where the four units of B's first eruption land.
+const first_pile: List<(Int, Int)> = [(7, 5), (8, 4), (8, 5), (8, 6)]
+
+test "until she knows how much a vent gives, only its first unit is marked" {
+  expect first_hill_after("wddd") == [(8, 5)]
+}
+
+test "seeing another vent erupt doesn't tell her, since she can't know that they're connected" {
+  expect first_hill_after(".....wddd") == [(8, 5)]
+}
+
+test "its own eruption does, and that outlasts an undo and a restart" {
+  expect first_hill_after("wddd." + each("u", "rwddd")) == first_pile
+}
+
+test "so does a knock" {
+  // She's standing on B when A erupts for the second time.
+  expect first_hill_after("sddddddd..rwddd") == first_pile
+}
+
+test "so does the notebook" {
+  expect attempt_after(strip_game("1@ 1! 1A 1B", "AB"), "d").forecast.measured == Set.of(['A', 'B'])
+}
+
+test "a vent that's covered has no marks, though it still bubbles" {
+  expect first_hill_after(".wdd") == [(4, 2)] and first_hill_after(".wddd") == [(8, 5)]
+}
+
+test "two bubbling vents of one chamber are both marked" {
+  expect first_hill_after("wddda") == [(4, 2), (8, 5)]
+}
+
+test "nothing is marked after a win, though a vent is bubbling" {
+  start = strip_game("1@ 1! 1A")
+  expect marks_after(start, ".") == [(4, 1)] and marks_after(start, "d") == []
+}
