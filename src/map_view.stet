@@ -16,7 +16,7 @@ const bubbles = ["°", "o", "O", "o"]
 const ripples = ["~   ", " ~  ", "  ~ ", " ~  "]
 
 // `beat` counts the frames of the animation, which has no effect on the game.
-pub fn draw(edit frame: Frame, game: Game, beat: Size) {
+pub fn draw(edit frame: Frame, game: Game, marks: Set<Spot>, beat: Size) {
   claim before draw_height(_, spot, _, is_reachable) { is_reachable == game.reachable().has(spot) }
 
   terrain = game.hill.ground
@@ -31,6 +31,7 @@ pub fn draw(edit frame: Frame, game: Game, beat: Size) {
   }
 
   for flow in game.hill.flows { draw_flow(edit frame, flow, terrain) }
+  for spot in marks { draw_mark(edit frame, spot, terrain.at(spot)) }
   for sighting in notes.sightings(game) { draw_vent(edit frame, sighting, beat) }
   for stone in game.stones {
     put(edit frame, stone, (1, 0), "●", palette.badge(palette.chalk))
@@ -83,10 +84,18 @@ fn draw_height(edit frame: Frame, spot: Spot, tile: Tile, is_reachable: Bool) {
   }
 
   // Two digits go on the lower row, where a vent's name can't hide one of them.
-  offset = if tile.height() < 10 { (3, 0) } else { (2, 1) }
+  offset = if has_two_digits(tile) { (2, 1) } else { (3, 0) }
   style = Style { ..style_on(tile, color), bold: is_reachable }
   put(edit frame, spot, offset, "{tile.height()}", style)
 }
+
+// A mark takes whichever corner on the right the height leaves free.
+fn draw_mark(edit frame: Frame, spot: Spot, tile: Tile) {
+  offset = if has_two_digits(tile) { (3, 0) } else { (3, 1) }
+  put(edit frame, spot, offset, "×", palette.badge(palette.ember))
+}
+
+fn has_two_digits(tile: Tile) -> Bool { tile.height() >= 10 }
 
 fn is_land(tile: Tile) -> Bool { tile.height() > ground.water_level }
 

@@ -5,7 +5,7 @@ import ./moves { actions }
 // The part of the yard in which things happen.
 fn corner(game: Game) -> Text {
   var frame = Frame.new((20, 4))
-  draw(edit frame, game, 0)
+  draw(edit frame, game, Set(), 0)
   frame.text().lines().join("\n")
 }
 
@@ -35,9 +35,19 @@ test "a vent doesn't hide a height of two digits" {
   expect frame.text().contains("12") and frame.text().contains("A")
 }
 
+test "nor does a mark, whether the height has one digit or two" {
+  (mud, expected) = each((Size(0), [" ·A9", "   ×"]), (1, [" ·A×", "  10"]))
+  var frame = Frame.new((4, 2))
+  (spot, tile) = (Spot { column: 0, row: 0 }, Tile { rock: 9, mud })
+  draw_height(edit frame, spot, tile, true)
+  draw_mark(edit frame, spot, tile)
+  draw_vent(edit frame, Sighting { name: 'A', spot, sign: :quiet }, 0)
+  expect frame.text().lines() == expected
+}
+
 test "a cliff is drawn wherever land drops by more than one level" {
   var frame = Frame.new((20, 10))
-  draw(edit frame, yard_after(""), 0)
+  draw(edit frame, yard_after(""), Set(), 0)
   expect frame.text().lines()[4..].join("\n") == """
      ● 1 ·C2   1   1▌  3
                     ▌
@@ -61,9 +71,9 @@ test "an arrow shows each step of a flow" {
 data Cell { symbol: Char, color: Color, is_bold: Bool }
 data Picture { rows: List<List<Cell>> }
 
-fn Picture.of(game: Game) -> Picture {
+fn Picture.of(game: Game, marks: [Spot] = []) -> Picture {
   var frame = Frame.new((width, height))
-  draw(edit frame, game, 0)
+  draw(edit frame, game, Set.of(marks), 0)
   Picture { rows: frame.runs().map(runs => runs.flat_map(cells_of)) }
 }
 
@@ -137,6 +147,24 @@ test "the map matches the game, on every turn of every solution" {
       expect picture.cell(vent.spot, 2).symbol == vent.name
       expect (picture.cell(vent.spot, 1).symbol == '°') == (vent.sign is :bubbling)
       expect (picture.cell(vent.spot, 1).symbol == '▲') == (vent.sign is :erupting)
+    }
+  }
+}
+
+test "a mark shows on any tile, and takes the place of nothing but its texture" {
+  number = each(0..solutions.size)
+  var game = levels.all[number].start()
+  for action in actions(solutions[number]) {
+    game.play(action)
+    (plain, marked) = (Picture.of(game), Picture.of(game, grid.spots))
+    for down, row in marked.rows {
+      for across, cell in row {
+        if across % 4 == 3 and down % 2 == 1 {
+          expect cell.symbol == '×' and plain.rows[down][across].symbol is ' ' | '≈' | '▂' | '╯'
+        } else {
+          expect cell == plain.rows[down][across]
+        }
+      }
     }
   }
 }

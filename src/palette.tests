@@ -65,6 +65,11 @@ fn stairs(rock: ground.RockLevel, wet_turns: Size) -> Game {
 
 test "nor on rock or mud of any height, wet or dry, within her reach or not" {
   var frame = Frame.new((map_view.width, map_view.height))
-  map_view.draw(edit frame, stairs(each(0, 9), each(0, 1)), 0)
+  map_view.draw(
+    edit frame,
+    stairs(each(0, 9), each(0, 1)),
+    each(Set<Spot>(), Set.of(grid.spots)),
+    0,
+  )
   for support in supports { expect hidden_text(frame, support) == "" }
 }

@@ -3,6 +3,7 @@ import tasks
 import extra/tui { Frame, Pane }
 import server/scenarios { HostProcess, start_command }
 import ./grid { Spot }
+import ./helpers { solutions }
 import ./main
 
 const up = "\x1b[A"
@@ -241,5 +242,84 @@ test "each wild hill keeps its own position and undo" with scenarios {
     var other = Window.open()
     _ = other.press("")
     expect other.press("88\r").text() == second.text()
+  })
+}
+
+// A tile's column and row, counted from 1.
+type Place = (Int, Int)
+
+// The eight cells of a tile, upper row first.
+fn tile_at(screen: Frame, place: Place) -> List<Char> {
+  (column, row) = place
+  screen.text()
+    .lines()[2 * row - 1..=2 * row]
+    .flat_map(line => copy line.pad_end(80).char_list()[4 * column - 3..=4 * column])
+}
+
+// The tiles that show this symbol, in reading order.
+fn tiles_with(screen: Frame, symbol: Char) -> List<Place> {
+  places = grid.spots.map(spot => (spot.column + 1, spot.row + 1))
+  places.filter(place => tile_at(screen, place).has(symbol))
+}
+
+fn marked(screen: Frame) -> List<Place> {
+  places = tiles_with(screen, '×')
+  expect screen.text().count("×") == places.size
+  places
+}
+
+test "a sinkhole's mark follows her turns, an undo and a restart" with scenarios {
+  with_window((edit window) => {
+    bubbling = window.press("1" + " ".repeat(9))
+    expect bubbling.text().contains("A is bubbling.") and marked(bubbling) == [(4, 2)]
+    erupting = window.press(" ")
+    expect erupting.text().contains("A hiccups") and marked(erupting) == []
+    expect marked(window.press("u")) == [(4, 2)]
+    expect marked(window.press("r")) == []
+  })
+}
+
+const second_pile: List<Place> = [(8, 3), (7, 4), (8, 4), (8, 5)]
+
+test "on every terminal, the marked tiles keep their heights, and then get wet" with scenarios {
+  with_window(each(terminals), (edit window) => {
+    bubbling = window.press("1" + up + right.repeat(3) + " ".repeat(5))
+    expect bubbling.text().contains("Turn 9 ") and marked(bubbling) == second_pile
+    expect second_pile.map(place => tile_at(bubbling, place)[3]) == ['1', '1', '2', '2']
+    erupting = window.press(" ")
+    expect tiles_with(erupting, '≈') == second_pile and marked(erupting) == []
+  })
+}
+
+test "covering a bubbling vent moves the marks to the next" with scenarios {
+  with_window((edit window) => {
+    open = window.press("1" + up + right.repeat(3) + " " + left + " ".repeat(8))
+    expect open.text().contains("Turn 14 ") and marked(open) == [(4, 2)]
+    covered = window.press(right)
+    expect covered.text().contains("oø") and covered.text().contains("B is bubbling.")
+    expect marked(covered) == second_pile
+  })
+}
+
+test "water is marked too" with scenarios {
+  with_window((edit window) => {
+    expect marked(window.press("2" + solutions[1][..23]))
+      == [(7, 4), (8, 4), (9, 4), (10, 5), (9, 6)]
+  })
+}
+
+test "the marks go around a stone, and leave out where the mud only runs" with scenarios {
+  with_window((edit window) => {
+    screen = window.press("4" + solutions[3][..27] + " ".repeat(4))
+    expect screen.text().contains("Turn 31 ") and tiles_with(screen, '●') == [(7, 3)]
+    expect marked(screen) == [(6, 1), (7, 1), (7, 2), (8, 2), (8, 3), (7, 6)]
+  })
+}
+
+test "on a wild hill, two vents that bubble together are both marked" with scenarios {
+  with_window((edit window) => {
+    screen = window.press("842\r" + " ".repeat(9))
+    expect screen.text().contains("A is bubbling. E is bubbling.")
+    expect marked(screen) == [(2, 3), (11, 5)]
   })
 }

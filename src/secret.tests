@@ -123,6 +123,15 @@ test "watching alone never tells her which chamber a quiet vent belongs to" {
   expect compare_screens(2, twin, keys) == keys.size
 }
 
+// The twin draws as much deep mud as the real hill, and B first bubbles on the same turn.
+test "the marks don't tell how much a vent gives before it erupts" {
+  twin: Plans = [
+    ChamberPlan { vents: "B", capacity: 3 },
+    ChamberPlan { vents: "DAC", capacity: 10, inflow: 2 },
+  ]
+  expect compare_screens(5, twin, "6....") == "6...".size
+}
+
 test "the order of the chambers stays hidden until the winning step" {
   keys = "7" + solutions[6]
   expect compare_screens(6, levels.all[6].chambers.reversed(), keys) == keys.size - 1

@@ -219,7 +219,7 @@ fn show_hill(app: App, beat: Size) {
   ui.row(height: :fixed(map_view.height), gap: 2, () => {
     ui.canvas(
       width: :fixed(map_view.width),
-      (edit frame) => map_view.draw(edit frame, app.attempt().game, beat),
+      (edit frame) => map_view.draw(edit frame, app.attempt().game, app.attempt().marks(), beat),
     )
     ui.column(width: :fill, () => notes_view.show(app.attempt()))
   })

@@ -257,7 +257,7 @@ test "a step from the last notebook, the screen has all that she has learned, an
         1   1   2 ·B3   4   4   5 ·E6   7   8▌  6   5   4  D __!______!______!___
               ··  ··          ··  ··         ▌             E ···_················
         1   1   1   2▌  4   4   4   5▌  7   7   6╭──╮ °H3  F !___!___!___!___!___
-                  ·· ▙▂▂▂         ·· ▌       ▂▂▂▂╰──╯      G ·o▲·····o▲·····o▲···
+                  ·· ▙▂▂▂         ·· ▌       ▂▂▂▂╰──×      G ·o▲·····o▲·····o▲···
         1   1   1   1   1▌  4   4   4▌  7   7▌·J2   2   2  H ▲··o▲··o▲··_!··o▲··o
                          ▌           ▌       ▌             J ···········o▲··_····
         1   1   1   1   1▌  4   4 ●F5▌  7  ~    1   1 ~
