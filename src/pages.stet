@@ -119,6 +119,9 @@ pub fn guide() {
       (mark(:covered), "covered, by you or a stone"),
       (mark(:rattling), "covered, but still bubbling"),
       (mark(:knocking), "knocking: a connected vent erupted"),
+      (Run { text: "×", style: badge(ember) }, "where a bubbling vent's mud will"),
+      (Run { text: "" }, "land: just its first unit, until"),
+      (Run { text: "" }, "you've seen it erupt or knock"),
     ])
   })
 

@@ -345,6 +345,10 @@ test "the guide says how her reach is marked" {
   expect screen_after("?").contains("you can reach are bold and white.")
 }
 
+test "the guide explains the mark, and why there may be only one" {
+  expect screen_after("?").contains(each("×   where a bubbling vent's mud", "just its first unit"))
+}
+
 test "the key that closes the guide does nothing else" {
   expect screen_after("?").contains("Field guide")
   expect screen_after("?d") == screen_after("")
