@@ -63,9 +63,18 @@ spec fn Ground.can_flow(self, from: Spot, to: Spot, covered: [Spot]) -> Bool {
   are_neighbors(from, to) and @at(to).height() < @at(from).height() and not covered.has(to)
 }
 
+// Ties go north, east, south and then west.
+spec fn tie_order(from: Spot, to: Spot) -> Int {
+  if to.row < from.row { return 0 }
+  if to.column > from.column { return 1 }
+  if to.row > from.row { 2 } else { 3 }
+}
+
 spec fn Ground.is_steepest_way(self, from: Spot, to: Spot, covered: [Spot]) -> Bool {
   @can_flow(from, to, covered) and every other: Spot {
-    not @can_flow(from, other, covered) or @at(to).height() <= @at(other).height()
+    not @can_flow(from, other, covered)
+      or @at(to).height() < @at(other).height()
+      or (@at(to).height() == @at(other).height() and tie_order(from, to) <= tie_order(from, other))
   }
 }
 
@@ -172,8 +181,71 @@ spec fn Ground.leads_after(self, earlier: [Flow], flow: Flow, covered: [Spot]) -
   }
 }
 
-spec fn Ground.guides(self, flows: [Flow], covered: [Spot]) -> Bool {
+pub spec fn Ground.guides(self, flows: [Flow], covered: [Spot]) -> Bool {
   every i in 0..flows.size { @leads_after(flows[..i], flows[i], covered) }
+}
+
+spec fn Ground.has_shape_of(self, other: Ground) -> Bool {
+  every spot: Spot { @at(spot).height() == other.at(spot).height() }
+}
+
+proof fn routes_are_unique(a: Ground, b: Ground, on_a: Flow, on_b: Flow, covered: [Spot]) {
+  require a.has_shape_of(b), on_a.source() == on_b.source()
+  require a.is_route(on_a, covered), b.is_route(on_b, covered)
+  claim on_a.end == on_b.end
+
+  (first, second) = (on_a.passed + [on_a.end], on_b.passed + [on_b.end])
+  courses_agree(a, b, first, second, covered, min(on_a.passed.size, on_b.passed.size))
+}
+
+proof fn courses_agree(a: Ground, b: Ground, on_a: [Spot], on_b: [Spot], covered: [Spot], at: Int) {
+  require 0 <= at < min(on_a.size, on_b.size), a.has_shape_of(b), on_a[0] == on_b[0]
+  require a.runs_downhill(on_a, covered), b.runs_downhill(on_b, covered)
+  claim on_a[at] == on_b[at]
+
+  if at > 0 {
+    courses_agree(a, b, on_a, on_b, covered, at - 1)
+    prove a.is_steepest_way(on_a[at - 1], on_a[at], covered)
+    prove b.is_steepest_way(on_a[at - 1], on_b[at], covered)
+    prove a.can_flow(on_a[at - 1], on_b[at], covered)
+    prove b.can_flow(on_a[at - 1], on_a[at], covered)
+  }
+}
+
+// The first units out of a vent land in the same places, however many come after them.
+pub proof fn pours_begin_alike(ground: Ground, few: [Flow], many: [Flow], covered: [Spot]) {
+  require few.size <= many.size, every i in 0..few.size { few[i].source() == many[i].source() }
+  require ground.guides(few, covered), ground.guides(many, covered)
+  claim every i in 0..few.size { few[i].end == many[i].end }
+  claim every spot: Spot {
+    few.count(flow => flow.end == spot) == many[..few.size].count(flow => flow.end == spot)
+  }
+
+  if few.size > 0 {
+    last = few.size - 1
+    pours_begin_alike(ground, few[..last], many, covered)
+    prove ground.leads_after(few[..last], few[last], covered)
+    prove ground.leads_after(many[..last], many[last], covered)
+    prove every a: Ground {
+      if a.builds_on(ground)
+          and a.has_received(few[..last], ground)
+          and a.is_route(few[last], covered) {
+        few[last].end == many[last].end
+      }
+    } by {
+      prove every b: Ground {
+        if b.builds_on(ground)
+            and b.has_received(many[..last], ground)
+            and b.is_route(many[last], covered) {
+          few[last].end == many[last].end
+        }
+      } by {
+        routes_are_unique(a, b, few[last], many[last], covered)
+      }
+    }
+
+    prove few[last].end == many[last].end
+  }
 }
 
 spec fn Ground.has_risen_at_most_to(self, height: Int, before: Ground) -> Bool {

@@ -80,6 +80,9 @@ pub fn Hill.take_turn(edit self, covered: [Spot]) {
   claim @flows.size == @chambers.sum(chamber => chamber.erupted_units())
   claim @ground.has_received(@flows, old @ground)
 
+  // Each unit takes the steepest way over the mud that came before it, even from another vent.
+  claim (old @ground).guides(@flows, covered)
+
   // Fresh mud is wet for three turns, and all other mud gets a turn drier.
   claim every spot: Spot {
     (was, tile) = ((old @ground).at(spot), @ground.at(spot))
