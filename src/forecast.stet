@@ -2,6 +2,7 @@
 import ./chamber { Chamber, Vent }
 import ./game { Game }
 import ./grid { Spot }
+import ./ground { Flow }
 import ./notes
 
 // `measured` names the vents for which she has been told how much comes out.
@@ -11,6 +12,13 @@ pub fn Forecast.new() -> Forecast { Forecast { measured: Set() } }
 
 // An eruption gives the amount for its own vent and those that knock. The notebook gives them all.
 pub fn Forecast.observe(edit self, game: Game) {
+  claim every name: Char {
+    @measured.has(name)
+      == ((old @measured).has(name) or any vent in notes.sightings(game) {
+        vent.name == name and (vent.sign is :erupting | :knocking or game.is_won())
+      })
+  }
+
   for vent in notes.sightings(game) {
     if vent.sign is :erupting | :knocking or game.is_won() { @measured.add(vent.name) }
   }
@@ -18,21 +26,69 @@ pub fn Forecast.observe(edit self, game: Game) {
 
 // The spots that the map marks.
 pub fn Forecast.marks(self, game: Game) -> Set<Spot> {
+  claim every spot: Spot {
+    result.has(spot)
+      == (not game.is_won() and any chamber in game.hill.chambers {
+        any vent in chamber.bubbling {
+          any flow in @expected_flows(vent, chamber, game) { flow.end == spot }
+        }
+      })
+  }
+
+  // No mark shows after a win, or unless an uncovered vent is bubbling.
+  claim every _ in result {
+    game.geologist != game.notebook and any chamber in game.hill.chambers {
+      any vent in chamber.bubbling {
+        vent.spot != game.geologist and not game.stones.has(vent.spot)
+      }
+    }
+  }
+
   var marks = Set<Spot>()
   if game.is_won() { return marks }
   for chamber in game.hill.chambers {
-    for vent in chamber.bubbling { marks.extend(@marks_for(vent, chamber, game)) }
+    for vent in chamber.bubbling {
+      for flow in @expected_flows(vent, chamber, game) { marks.add(flow.end) }
+    }
   }
 
   marks
 }
 
-fn Forecast.marks_for(self, vent: Vent, chamber: Chamber, game: Game) -> List<Spot> {
+// Takes one bubbling vent by itself, as if it erupted now.
+fn Forecast.expected_flows(self, vent: Vent, chamber: Chamber, game: Game) -> List<Flow> {
+  claim if vent.spot == game.geologist or game.stones.has(vent.spot) {
+    result.is_empty()
+  } else if chamber.bubbling.has(vent) {
+    result.size == if @measured.has(vent.name) { chamber.plumbing.capacity } else { 1 }
+  }
+
   covered = game.covered()
   if covered.has(vent.spot) { return [] }
 
   // What a chamber holds is a secret until it shows, but every eruption has a first unit.
   units: Size = if @measured.has(vent.name) { chamber.mud } else { 1 }
-  var ground = copy game.hill.ground, swallowed: Size = 0
-  ground.pour(vent.spot, units, covered, edit swallowed).map(flow => flow.end)
+  var imagined = copy game.hill.ground, swallowed: Size = 0
+  imagined.pour(vent.spot, units, covered, edit swallowed)
+}
+
+// If she waits and just one vent erupts, some of its mud reaches every spot that was marked for it.
+pub proof fn no_mark_is_false(forecast: Forecast, before: Game, after: Game, i: Size, vent: Vent) {
+  require after.follows_wait(before), i < after.hill.chambers.size
+  require after.hill.chambers[i].eruption?.vent == vent
+  require every j in 0..after.hill.chambers.size {
+    j == i or after.hill.chambers[j].eruption is none
+  }
+
+  claim every expected in forecast.expected_flows(vent, before.hill.chambers[i], before) {
+    any flow in after.hill.flows { flow.source() == vent.spot and flow.end == expected.end }
+  }
+
+  prove every flow in after.hill.flows { flow.source() == vent.spot }
+  prove after.hill.flows.size >= after.hill.chambers[i].erupted_units()
+  prove after.hill.flows.size >= before.hill.chambers[i].mud >= 1
+
+  if forecast.expected_flows(vent, before.hill.chambers[i], before) returns flows {
+    ground.pours_begin_alike(before.hill.ground, flows, after.hill.flows, before.covered())
+  }
 }

@@ -173,6 +173,16 @@ spec fn Game.allows(self, action: Action) -> Bool {
   }
 }
 
+// She and the stones have stayed put, and all that erupted has flowed over the ground as it was.
+pub spec fn Game.follows_wait(self, before: Game) -> Bool {
+  @hill.follows_from(before.hill, before.covered())
+    and before.hill.ground.guides(@hill.flows, before.covered())
+    and @hill.flows.size == @hill.chambers.sum(chamber => chamber.erupted_units())
+    and every flow in @hill.flows {
+      any chamber in @hill.chambers { chamber.erupts_at(flow.source()) }
+    }
+}
+
 // Plays one turn. If the action is refused, no time passes.
 pub fn Game.play(edit self, action: Action) {
   claim terminates
@@ -193,6 +203,7 @@ pub fn Game.play(edit self, action: Action) {
 
   claim if succeeds { @hill.follows_from(old @hill, @covered()) }
   claim if succeeds { @hill.ground.spares(old @hill.ground, @covered()) }
+  claim if succeeds and action is :wait { @follows_wait(old self) }
   claim @geologist == old @geologist or are_neighbors(old @geologist, @geologist)
   claim (
     @hill.ground.at(@geologist).height() - (old @hill.ground).at(old @geologist).height()
