@@ -85,8 +85,6 @@ pub proof fn no_mark_is_false(forecast: Forecast, before: Game, after: Game, i: 
   }
 
   prove every flow in after.hill.flows { flow.source() == vent.spot }
-  prove after.hill.flows.size >= after.hill.chambers[i].erupted_units()
-  prove after.hill.flows.size >= before.hill.chambers[i].mud >= 1
 
   if forecast.expected_flows(vent, before.hill.chambers[i], before) returns flows {
     ground.pours_begin_alike(before.hill.ground, flows, after.hill.flows, before.covered())

@@ -203,13 +203,7 @@ proof fn courses_agree(a: Ground, b: Ground, on_a: [Spot], on_b: [Spot], covered
   require a.runs_downhill(on_a, covered), b.runs_downhill(on_b, covered)
   claim on_a[at] == on_b[at]
 
-  if at > 0 {
-    courses_agree(a, b, on_a, on_b, covered, at - 1)
-    prove a.is_steepest_way(on_a[at - 1], on_a[at], covered)
-    prove b.is_steepest_way(on_a[at - 1], on_b[at], covered)
-    prove a.can_flow(on_a[at - 1], on_b[at], covered)
-    prove b.can_flow(on_a[at - 1], on_a[at], covered)
-  }
+  if at > 0 { courses_agree(a, b, on_a, on_b, covered, at - 1) }
 }
 
 // The first units out of a vent land in the same places, however many come after them.
@@ -224,8 +218,6 @@ pub proof fn pours_begin_alike(ground: Ground, few: [Flow], many: [Flow], covere
   if few.size > 0 {
     last = few.size - 1
     pours_begin_alike(ground, few[..last], many, covered)
-    prove ground.leads_after(few[..last], few[last], covered)
-    prove ground.leads_after(many[..last], many[last], covered)
     prove every a: Ground {
       if a.builds_on(ground)
           and a.has_received(few[..last], ground)
@@ -243,8 +235,6 @@ pub proof fn pours_begin_alike(ground: Ground, few: [Flow], many: [Flow], covere
         routes_are_unique(a, b, few[last], many[last], covered)
       }
     }
-
-    prove few[last].end == many[last].end
   }
 }
 
