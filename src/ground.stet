@@ -185,6 +185,31 @@ pub spec fn Ground.guides(self, flows: [Flow], covered: [Spot]) -> Bool {
   every i in 0..flows.size { @leads_after(flows[..i], flows[i], covered) }
 }
 
+// One pour after another is like a single pour over the ground that the first began on.
+pub proof fn pours_add_up(
+  start: Ground,
+  first: [Flow],
+  between: Ground,
+  second: [Flow],
+  covered: [Spot],
+) {
+  require start.guides(first, covered), between.guides(second, covered)
+  require between.builds_on(start), between.has_received(first, start)
+  claim start.guides(first + second, covered)
+
+  both = first + second
+  prove every i in 0..both.size { start.leads_after(both[..i], both[i], covered) } by {
+    if i < first.size {
+      prove both[..i] == first[..i]
+    } else {
+      j = i - first.size
+      prove between.leads_after(second[..j], second[j], covered)
+      prove start.leads_after(first + second[..j], second[j], covered)
+      prove both[..i] == first + second[..j]
+    }
+  }
+}
+
 spec fn Ground.has_shape_of(self, other: Ground) -> Bool {
   every spot: Spot { @at(spot).height() == other.at(spot).height() }
 }

@@ -93,13 +93,14 @@ pub fn Hill.take_turn(edit self, covered: [Spot]) {
   @flows.clear()
   for done, edit chamber in @chambers {
     invariant @deep_mud >= old @deep_mud - total_inflow((old @chambers)[..done])
-
-    // The prover can find this by itself, but only by a long search.
     invariant (old @ground).guides(@flows, covered)
 
     chamber.take_turn(edit @deep_mud, covered)
     if chamber.eruption is some(eruption) {
-      @flows.append(@ground.pour(eruption.vent.spot, eruption.units, covered, edit @deep_mud))
+      spec before = @ground
+      flows = @ground.pour(eruption.vent.spot, eruption.units, covered, edit @deep_mud)
+      proof ground.pours_add_up(old @ground, @flows, before, flows, covered)
+      @flows.append(flows)
     }
   }
 }
