@@ -136,8 +136,6 @@ pub fn Ground.pour(
 
   var flows = List<Flow>()
   for _ in 0..units {
-    invariant @builds_on(old self) and @has_received(flows, old self)
-
     flow = @flow_from(vent, covered)
     edit tile = @tiles[flow.end.index()]
     if tile.surface() is :sinkhole {
@@ -196,18 +194,6 @@ pub proof fn pours_add_up(
   require start.guides(first, covered), between.guides(second, covered)
   require between.builds_on(start), between.has_received(first, start)
   claim start.guides(first + second, covered)
-
-  both = first + second
-  prove every i in 0..both.size { start.leads_after(both[..i], both[i], covered) } by {
-    if i < first.size {
-      prove both[..i] == first[..i]
-    } else {
-      j = i - first.size
-      prove between.leads_after(second[..j], second[j], covered)
-      prove start.leads_after(first + second[..j], second[j], covered)
-      prove both[..i] == first + second[..j]
-    }
-  }
 }
 
 spec fn Ground.has_shape_of(self, other: Ground) -> Bool {

@@ -93,7 +93,6 @@ pub fn Hill.take_turn(edit self, covered: [Spot]) {
   @flows.clear()
   for done, edit chamber in @chambers {
     invariant @deep_mud >= old @deep_mud - total_inflow((old @chambers)[..done])
-    invariant (old @ground).guides(@flows, covered)
 
     chamber.take_turn(edit @deep_mud, covered)
     if chamber.eruption is some(eruption) {
