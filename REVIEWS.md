@@ -32,3 +32,31 @@ I saw each of these, but you could fairly have wanted it so.
 4. **Without color, wet mud can lose all of its `≈`.** With NO_COLOR=1, open Wild hill 282 and wait
    six turns. C's tile, (4, 6), is wet, but its vent, height and two cliffs fill every cell. It has
    the same characters as at turn 8, when it's dry, and differs only in that its height isn't bold.
+
+## 2027-01-08, again, at d3a134b
+**No bug found.** This review looked where the one above didn't, and its four points still stand.
+
+### What I tried, in the built program
+- About 155,000 keys over all 1,006 hills, leaving each and coming back to it after others. After
+  every key, the status bar, chart of rhythms, links, notebook, tips, refusals, warnings and score
+  matched a model of my own. So did the menu's par and best score after each visit.
+- The second tip on all 999 wild hills, followed by a script that found its own routes and never saw
+  the third. It won every one, 15 of them under par.
+- The ticket's "nothing else changes", against a build of 3f7191e. On every hill, at the start, halfway
+  through par and at the win, the text on the two screens differed only in marks and animation.
+- SIGTERM, SIGHUP, SIGINT and SIGQUIT in a game, after each of which the terminal was put back. A
+  terminal that closes, one that takes no output for 70 s, and input or output that isn't a terminal.
+  Arrows in application mode, and one whose bytes come apart: at 80 ms it acts as Escape.
+
+### For the owner to decide
+1. **A few wild hills punish watching, though their introduction says "Watch the vents".** If she waits
+   at the start, 757 runs out of mud at turn 33, and 457 at turn 35. The Leak does so at 34, by my
+   model, but its introduction warns her. In the model, my script could no longer win by the second
+   tip after one wait on 757, three on 16 or seven on 973, though a cleverer player might. It still won
+   the other 996 after ten waits. Should such hills warn her, as The Leak does?
+2. **The third tip can look as if it has failed while she's following it exactly.** On The Leak, press
+   T three times and make its first 30 moves: "The hill has run out of mud." shows under it, without
+   the advice that there may still be a way across. Seven moves later she wins on par. The same shows
+   on Wild hill 16 at turn 40 and on 757 at turn 33, and "You're hemmed in." on 257 at turn 35 and on
+   516 at turn 10. The warnings are true, and NOTES.md asks for them, but she may restart a game that
+   she's about to win.
