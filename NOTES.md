@@ -1,11 +1,5 @@
 # Notes
 
-## Open question
-Should the marks show all of a vent's mud before she knows how much it gives? That would tell her
-what its chamber holds, and so hint at which chamber it's in, which rule 8 forbids. On The Leak, for
-example, nothing else at turn 3 says whether B will give 3 units or 6. So rule 8 is kept, and until
-she knows, only the first unit's tile is marked (see Marks). Marking them all means loosening rule 8.
-
 ## Rules that must always hold
 1. A full chamber erupts through its least resistant open vent, and through no other.
 2. No mud is ever made or lost. It moves in whole units between the underground and the surface.
@@ -54,6 +48,7 @@ she knows, only the first unit's tile is marked (see Marks). Marking them all me
   and a restart, but the chart of rhythms doesn't.
 - She isn't told as soon as a hill is lost, since working that out is part of the puzzle. If the mud
   runs out, or she can reach neither a vent nor the notebook, the screen says so and play goes on.
+- Winning by standing in the mud's way, with no vent covered, is fair play.
 - Every hill is open from the start. One that she leaves is kept as it was, unless she has won it.
 - A window under 80 by 24 takes no key but Q and the answer to its question. There Q is for quitting,
   even from a hill or the field guide.
