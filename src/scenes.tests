@@ -3,8 +3,9 @@ import tasks
 import extra/tui { Frame, Pane }
 import server/scenarios { HostProcess, start_command }
 import ./grid { Spot }
-import ./helpers { solutions }
+import ./helpers { keys_for, solutions }
 import ./main
+import ./wild
 
 const up = "\x1b[A"
 const right = "\x1b[C"
@@ -321,5 +322,34 @@ test "on a wild hill, two vents that bubble together are both marked" with scena
     screen = window.press("842\r" + " ".repeat(9))
     expect screen.text().contains("A is bubbling. E is bubbling.")
     expect marked(screen) == [(2, 3), (11, 5)]
+  })
+}
+
+test "on every terminal, a vent's mark is ? until she knows how much it gives" with scenarios {
+  with_window(each(terminals), (edit window) => {
+    unknown = window.press("1" + up + right.repeat(3))
+    expect tiles_with(unknown, '?') == [(8, 5)] and tiles_with(unknown, '×') == []
+    known = window.press(" u")
+    expect marked(known) == [(8, 4), (7, 5), (8, 5), (8, 6)] and tiles_with(known, '?') == []
+  })
+}
+
+test "two vents whose amounts she doesn't know each get a ?" with scenarios {
+  with_window((edit window) => {
+    screen = window.press("1" + up + right.repeat(3) + left)
+    expect tiles_with(screen, '?') == [(4, 2), (8, 5)] and tiles_with(screen, '×') == []
+  })
+}
+
+// The keys for the first moves of a wild hill's third tip.
+fn first_moves(number: wild.Number, count: Size) -> Text {
+  keys_for(wild.level(number).solution[..count])
+}
+
+test "a tile that would get both signs gets ?" with scenarios {
+  with_window((edit window) => {
+    screen = window.press("8570\r" + first_moves(570, 11))
+    expect screen.text().contains("A is bubbling. C is bubbling.")
+    expect tiles_with(screen, '×') == [(1, 1), (1, 2)] and tiles_with(screen, '?') == [(3, 3)]
   })
 }
