@@ -1,6 +1,7 @@
 import extra/term_ui as ui
 import extra/tui { Frame }
 import ./app { App }
+import ./grid
 import ./levels { Level }
 import ./view
 
@@ -14,4 +15,21 @@ pub fn Player.new(size: (Int, Int) = (80, 24), hills: [Level] = levels.all) -> P
 pub fn Player.press(edit self, keys: Str) -> Frame {
   @session.send_keys(keys)
   @session.render((edit provider) => with ui.View = edit provider { view.show(edit @app) })
+}
+
+// A tile's column and row, counted from 1.
+pub type Place = (Int, Int)
+
+// The eight cells of a tile, upper row first.
+pub fn tile_at(screen: Frame, place: Place) -> List<Char> {
+  (column, row) = place
+  screen.text()
+    .lines()[2 * row - 1..=2 * row]
+    .flat_map(line => copy line.pad_end(80).char_list()[4 * column - 3..=4 * column])
+}
+
+// The tiles that show this symbol, in reading order.
+pub fn tiles_with(screen: Frame, symbol: Char) -> List<Place> {
+  places = grid.spots.map(spot => (spot.column + 1, spot.row + 1))
+  places.filter(place => tile_at(screen, place).has(symbol))
 }

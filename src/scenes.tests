@@ -5,6 +5,7 @@ import server/scenarios { HostProcess, start_command }
 import ./grid { Spot }
 import ./helpers { keys_for, solutions }
 import ./main
+import ./player { Place, tile_at, tiles_with }
 import ./wild
 
 const up = "\x1b[A"
@@ -244,23 +245,6 @@ test "each wild hill keeps its own position and undo" with scenarios {
     _ = other.press("")
     expect other.press("88\r").text() == second.text()
   })
-}
-
-// A tile's column and row, counted from 1.
-type Place = (Int, Int)
-
-// The eight cells of a tile, upper row first.
-fn tile_at(screen: Frame, place: Place) -> List<Char> {
-  (column, row) = place
-  screen.text()
-    .lines()[2 * row - 1..=2 * row]
-    .flat_map(line => copy line.pad_end(80).char_list()[4 * column - 3..=4 * column])
-}
-
-// The tiles that show this symbol, in reading order.
-fn tiles_with(screen: Frame, symbol: Char) -> List<Place> {
-  places = grid.spots.map(spot => (spot.column + 1, spot.row + 1))
-  places.filter(place => tile_at(screen, place).has(symbol))
 }
 
 fn marked(screen: Frame) -> List<Place> {
