@@ -25,6 +25,8 @@
 16. No mark is false. If she waits and just one vent erupts, some of its mud lands on, or sinks into,
     every tile that was marked for it.
 17. No mark shows unless an uncovered vent is bubbling.
+18. If no `?` is on the map, and she waits and just one vent erupts, none of its mud lands on an
+    unmarked tile.
 
 ## Other rules that a player would notice
 - In a turn she acts first, then mud dries, and then each chamber either erupts or fills.
@@ -95,13 +97,15 @@
   its advice.
 
 ### Marks
-- While a vent is bubbling and uncovered, a `×` marks each tile where she can expect its mud to land.
+- While a vent is bubbling and uncovered, each tile where she can expect its mud to land has a mark.
   A sinkhole that would swallow some is marked, and a tile that it would only run over isn't.
 - Each such vent is taken by itself, on the ground as it is, with her and the stones where they are.
   That goes for two of one chamber too, though only one will erupt. A tile gets one mark at most.
 - She knows how much a vent gives once it has erupted or knocked, or she has won its hill and seen the
   notebook. Like her links, that outlasts an undo and a restart. Until then she can only count on one
   unit. What she might work out from the count of deep mud, or from a tip, isn't done for her.
+- A vent's marks are `×` once she knows how much it gives, and until then its one mark is `?`. A tile
+  that would get both gets `?`. Every rule about marks holds for both signs.
 - Marks need no key and take no turn. They follow every move, undo and restart, on every hill, and
   none shows after a win.
 - They show without color, and hide no height, vent, stone or arrow, nor her or the notebook. A mark

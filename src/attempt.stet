@@ -1,7 +1,6 @@
 // A player's time on one hill: the game so far, the notes on it, and the way back.
-import ./forecast { Forecast }
+import ./forecast { Forecast, Marks }
 import ./game { Action, Game }
-import ./grid { Spot }
 import ./links { Links }
 import ./notes { Rhythms }
 
@@ -35,7 +34,7 @@ pub fn Attempt.new(start: Game) -> Attempt {
   }
 }
 
-pub fn Attempt.marks(self) -> Set<Spot> { @forecast.marks(@game) }
+pub fn Attempt.marks(self) -> Marks { @forecast.marks(@game) }
 
 pub fn Attempt.play(edit self, action: Action) {
   claim terminates

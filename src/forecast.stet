@@ -5,6 +5,10 @@ import ./grid { Spot }
 import ./ground { Flow }
 import ./notes
 
+// A `whole` forecast has all of a vent's mud, and a `partial` one only its first unit.
+pub type Mark = whole | partial
+pub type Marks = Map<Spot, Mark>
+
 // `measured` names the vents for which she has been told how much comes out.
 pub type Forecast { measured: Set<Char> }
 
@@ -25,7 +29,7 @@ pub fn Forecast.observe(edit self, game: Game) {
 }
 
 // The spots that the map marks.
-pub fn Forecast.marks(self, game: Game) -> Set<Spot> {
+pub fn Forecast.marks(self, game: Game) -> Marks {
   claim every spot: Spot {
     result.has(spot)
       == (not game.is_won() and any chamber in game.hill.chambers {
@@ -36,7 +40,7 @@ pub fn Forecast.marks(self, game: Game) -> Set<Spot> {
   }
 
   // No mark shows after a win, or unless an uncovered vent is bubbling.
-  claim every _ in result {
+  claim every _, _ in result {
     game.geologist != game.notebook and any chamber in game.hill.chambers {
       any vent in chamber.bubbling {
         vent.spot != game.geologist and not game.stones.has(vent.spot)
@@ -44,11 +48,15 @@ pub fn Forecast.marks(self, game: Game) -> Set<Spot> {
     }
   }
 
-  var marks = Set<Spot>()
+  var marks: Marks = Map()
   if game.is_won() { return marks }
   for chamber in game.hill.chambers {
     for vent in chamber.bubbling {
-      for flow in @expected_flows(vent, chamber, game) { marks.add(flow.end) }
+      mark = if @measured.has(vent.name) { Mark.whole } else { :partial }
+      for flow in @expected_flows(vent, chamber, game) {
+        // A partial mark is her only sign that more mud may come, so no other takes its place.
+        if marks.get(flow.end) != :partial { marks[flow.end] = mark }
+      }
     }
   }
 

@@ -18,7 +18,7 @@ fn attempt_after(start: Game, keys: Str) -> Attempt {
 
 // Each is a column and a row, counted from 1.
 fn marks_after(start: Game, keys: Str) -> List<(Int, Int)> {
-  attempt_after(start, keys).marks().map(spot => (spot.column + 1, spot.row + 1)).sorted()
+  attempt_after(start, keys).marks().map((spot, _) => (spot.column + 1, spot.row + 1)).sorted()
 }
 
 fn first_hill_after(keys: Str) -> List<(Int, Int)> { marks_after(levels.all[0].start(), keys) }
@@ -53,6 +53,13 @@ test "a vent that's covered has no marks, though it still bubbles" {
 
 test "two bubbling vents of one chamber are both marked" {
   expect first_hill_after("wddda") == [(4, 2), (8, 5)]
+}
+
+test "a tile that would get both marks gets the partial one, whichever chamber comes first" {
+  var game = strip_game("1@ 1! 2A () 2B", each("A B", "B A"))
+  game.play(:wait)
+  (known, mark) = each(("", Mark.partial), ("A", :partial), ("B", :partial), ("AB", :whole))
+  expect Forecast { measured: Set.of(known.char_list()) }.marks(game).values() == [mark]
 }
 
 test "nothing is marked after a win, though a vent is bubbling" {

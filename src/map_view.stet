@@ -1,6 +1,7 @@
 // Draws a hill from above. A tile's upper row has whatever stands there, and then its height. The
 // lower row has its texture. Cliffs are drawn along its west and south edges.
 import extra/tui { Color, Frame, Style }
+import ./forecast { Mark, Marks }
 import ./game { Game }
 import ./grid { Direction, Spot }
 import ./ground { Flow, Ground, Tile }
@@ -16,7 +17,7 @@ const bubbles = ["°", "o", "O", "o"]
 const ripples = ["~   ", " ~  ", "  ~ ", " ~  "]
 
 // `beat` counts the frames of the animation, which has no effect on the game.
-pub fn draw(edit frame: Frame, game: Game, marks: Set<Spot>, beat: Size) {
+pub fn draw(edit frame: Frame, game: Game, marks: Marks, beat: Size) {
   claim before draw_height(_, spot, _, is_reachable) { is_reachable == game.reachable().has(spot) }
 
   terrain = game.hill.ground
@@ -31,7 +32,7 @@ pub fn draw(edit frame: Frame, game: Game, marks: Set<Spot>, beat: Size) {
   }
 
   for flow in game.hill.flows { draw_flow(edit frame, flow, terrain) }
-  for spot in marks { draw_mark(edit frame, spot, terrain.at(spot)) }
+  for spot, mark in marks { draw_mark(edit frame, spot, terrain.at(spot), mark) }
   for sighting in notes.sightings(game) { draw_vent(edit frame, sighting, beat) }
   for stone in game.stones {
     put(edit frame, stone, (1, 0), "●", palette.badge(palette.chalk))
@@ -89,10 +90,15 @@ fn draw_height(edit frame: Frame, spot: Spot, tile: Tile, is_reachable: Bool) {
   put(edit frame, spot, offset, "{tile.height()}", style)
 }
 
+pub table mark_symbol(mark: Mark) -> Str {
+  :whole   => "×"
+  :partial => "?"
+}
+
 // A mark takes whichever corner on the right the height leaves free.
-fn draw_mark(edit frame: Frame, spot: Spot, tile: Tile) {
+fn draw_mark(edit frame: Frame, spot: Spot, tile: Tile, mark: Mark) {
   offset = if has_two_digits(tile) { (3, 0) } else { (3, 1) }
-  put(edit frame, spot, offset, "×", palette.badge(palette.ember))
+  put(edit frame, spot, offset, mark_symbol(mark), palette.badge(palette.ember))
 }
 
 fn has_two_digits(tile: Tile) -> Bool { tile.height() >= 10 }

@@ -5,7 +5,7 @@ import ./moves { actions }
 // The part of the yard in which things happen.
 fn corner(game: Game) -> Text {
   var frame = Frame.new((20, 4))
-  draw(edit frame, game, Set(), 0)
+  draw(edit frame, game, Map(), 0)
   frame.text().lines().join("\n")
 }
 
@@ -36,18 +36,19 @@ test "a vent doesn't hide a height of two digits" {
 }
 
 test "nor does a mark, whether the height has one digit or two" {
-  (mud, expected) = each((Size(0), [" ·A9", "   ×"]), (1, [" ·A×", "  10"]))
+  (mark, sign) = each((Mark.whole, '×'), (:partial, '?'))
+  (mud, expected) = each((Size(0), " ·A9/   {sign}"), (1, " ·A{sign}/  10"))
   var frame = Frame.new((4, 2))
   (spot, tile) = (Spot { column: 0, row: 0 }, Tile { rock: 9, mud })
   draw_height(edit frame, spot, tile, true)
-  draw_mark(edit frame, spot, tile)
+  draw_mark(edit frame, spot, tile, mark)
   draw_vent(edit frame, Sighting { name: 'A', spot, sign: :quiet }, 0)
-  expect frame.text().lines() == expected
+  expect frame.text().lines().join("/") == expected
 }
 
 test "a cliff is drawn wherever land drops by more than one level" {
   var frame = Frame.new((20, 10))
-  draw(edit frame, yard_after(""), Set(), 0)
+  draw(edit frame, yard_after(""), Map(), 0)
   expect frame.text().lines()[4..].join("\n") == """
      ● 1 ·C2   1   1▌  3
                     ▌
@@ -71,9 +72,9 @@ test "an arrow shows each step of a flow" {
 data Cell { symbol: Char, color: Color, is_bold: Bool }
 data Picture { rows: List<List<Cell>> }
 
-fn Picture.of(game: Game, marks: [Spot] = []) -> Picture {
+fn Picture.of(game: Game, marks: Marks = Map()) -> Picture {
   var frame = Frame.new((width, height))
-  draw(edit frame, game, Set.of(marks), 0)
+  draw(edit frame, game, marks, 0)
   Picture { rows: frame.runs().map(runs => runs.flat_map(cells_of)) }
 }
 
@@ -152,15 +153,16 @@ test "the map matches the game, on every turn of every solution" {
 }
 
 test "a mark shows on any tile, and takes the place of nothing but its texture" {
+  (mark, sign) = each((Mark.whole, '×'), (:partial, '?'))
   number = each(0..solutions.size)
   var game = levels.all[number].start()
   for action in actions(solutions[number]) {
     game.play(action)
-    (plain, marked) = (Picture.of(game), Picture.of(game, grid.spots))
+    (plain, marked) = (Picture.of(game), Picture.of(game, Map.of(grid.spots, spot => (spot, mark))))
     for down, row in marked.rows {
       for across, cell in row {
         if across % 4 == 3 and down % 2 == 1 {
-          expect cell.symbol == '×' and plain.rows[down][across].symbol is ' ' | '≈' | '▂' | '╯'
+          expect cell.symbol == sign and plain.rows[down][across].symbol is ' ' | '≈' | '▂' | '╯'
         } else {
           expect cell == plain.rows[down][across]
         }

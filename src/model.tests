@@ -1,6 +1,6 @@
 // A plain model of the game, written from SPEC.md and NOTES.md. It copies a game's starting
 // position, and after that calls none of the game's code.
-import ./forecast { Forecast }
+import ./forecast { Forecast, Mark }
 import ./game { Action, Game }
 import ./grid { Spot }
 import ./helpers { yard_game }
@@ -127,14 +127,19 @@ fn Model.pass_time(edit self) {
   }
 }
 
-fn Model.marks(self) -> Set<Place> {
-  var marks = Set<Place>()
+fn Model.marks(self) -> Map<Place, Mark> {
+  var marks = Map<Place, Mark>(), doubts = List<Place>()
   for vent in @chambers.flat_map(chamber => chamber.warned.keys()) {
     if @geologist == @notebook or not @is_open(vent) { continue }
     var imagined = copy self
-    for _ in 0..(@amounts.get(vent) else 1) { marks.add(imagined.roll(vent)) }
+    if @amounts.get(vent) is some(amount) {
+      for _ in 0..amount { marks[imagined.roll(vent)] = :whole }
+    } else {
+      doubts.push(imagined.roll(vent))
+    }
   }
 
+  for place in doubts { marks[place] = :partial }
   marks
 }
 
@@ -154,7 +159,8 @@ pub fn check_against_model(take start: Game, actions: [Action]) {
     expect seen.heights == model.heights and seen.deep_mud == model.deep_mud
     expect seen.geologist == model.geologist and seen.stones == model.stones
     expect game.turn == model.turn
-    expect Set.of(forecast.marks(game).map(place_of)) == model.marks()
+    expect Map.of_pairs(forecast.marks(game).map((spot, mark) => (place_of(spot), mark)))
+      == model.marks()
     for i, tile in game.hill.ground.tiles {
       expect (tile.wet_turns > 0) == model.is_wet((i % 13, i / 13))
     }

@@ -1,5 +1,6 @@
 import colors { ColorSupport }
 import extra/tui { Frame, Pane }
+import ./forecast { Mark }
 import ./game { Game }
 import ./grid { Spot }
 import ./ground { Ground, Tile }
@@ -65,11 +66,8 @@ fn stairs(rock: ground.RockLevel, wet_turns: Size) -> Game {
 
 test "nor on rock or mud of any height, wet or dry, within her reach or not" {
   var frame = Frame.new((map_view.width, map_view.height))
-  map_view.draw(
-    edit frame,
-    stairs(each(0, 9), each(0, 1)),
-    each(Set<Spot>(), Set.of(grid.spots)),
-    0,
-  )
+  mark = each(Mark.all)
+  marks = each(Map<Spot, Mark>(), Map.of(grid.spots, spot => (spot, mark)))
+  map_view.draw(edit frame, stairs(each(0, 9), each(0, 1)), marks, 0)
   for support in supports { expect hidden_text(frame, support) == "" }
 }

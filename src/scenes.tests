@@ -247,9 +247,10 @@ test "each wild hill keeps its own position and undo" with scenarios {
   })
 }
 
+// The marked tiles, on a screen whose marks should all be ×.
 fn marked(screen: Frame) -> List<Place> {
   places = tiles_with(screen, '×')
-  expect screen.text().count("×") == places.size
+  expect screen.text().count("×") == places.size and tiles_with(screen, '?') == []
   places
 }
 
@@ -314,7 +315,7 @@ test "on every terminal, a vent's mark is ? until she knows how much it gives" w
     unknown = window.press("1" + up + right.repeat(3))
     expect tiles_with(unknown, '?') == [(8, 5)] and tiles_with(unknown, '×') == []
     known = window.press(" u")
-    expect marked(known) == [(8, 4), (7, 5), (8, 5), (8, 6)] and tiles_with(known, '?') == []
+    expect marked(known) == [(8, 4), (7, 5), (8, 5), (8, 6)]
   })
 }
 
