@@ -338,3 +338,27 @@ test "a tile that would get both signs gets ?" with scenarios {
     expect tiles_with(screen, '×') == [(1, 1), (1, 2)] and tiles_with(screen, '?') == [(3, 3)]
   })
 }
+
+// The row under a third tip that fits in one.
+fn under_tip(screen: Frame) -> Text {
+  expect remark(screen).starts_with("Tip 3 of 3: ")
+  screen.text().lines()[21].trim()
+}
+
+test "if the mud runs out, she's told to keep following the tip, unless she strays" with scenarios {
+  with_window((edit window) => {
+    following = under_tip(window.press("6ttt" + solutions[5][..30]))
+    expect following == "The hill has run out of mud. Keep following the tip."
+    expect under_tip(window.press(" ")) == "The hill has run out of mud."
+    expect under_tip(window.press("u")) == following
+  })
+}
+
+test "so she is if she's hemmed in, until she puts the tip away" with scenarios {
+  with_window((edit window) => {
+    expect under_tip(window.press("8516\rttt" + first_moves(516, 10)))
+      == "You're hemmed in. Keep following the tip."
+    expect remark(window.press("t"))
+      == "You're hemmed in. If waiting doesn't open a way out, press U to undo."
+  })
+}
