@@ -2,9 +2,11 @@
 // and then play on to see that it's kept.
 import extra/tui { Frame }
 import ./app { HillId }
-import ./game { Game }
+import ./game { Action, Game }
 import ./helpers { keys_for }
+import ./moves
 import ./player { Player, tiles_with }
+import ./solver
 
 // She opens a hill and its third tip, follows that for a while, and then presses other keys.
 data Outing { hill: HillId, followed: u8, strayed: List<u8> }
@@ -37,4 +39,49 @@ test "with no ? on the map, a vent that erupts alone puts no mud on an unmarked 
   outing: Outing,
 ) {
   outing.check_each_screen(check_unmarked_tiles)
+}
+
+// The third tip's moves from the one in brackets on, if there is one.
+fn moves_left(remark: Str) -> List<Action>? {
+  keys = Map.of_pairs([('↑', "w"), ('→', "d"), ('↓', "s"), ('←', "a"), ('.', "."), ('E', "e")])
+  symbols = try remark.cut('[').1
+  moves.actions(symbols.char_list().filter_map(symbol => keys.get(symbol)).join(""))
+}
+
+fn check_tip(screen: Frame, game: Game) {
+  remark = screen.text().lines()[20..23].join("\n")
+  trouble = if game.hill.is_spent() { "The hill has run out of mud." } else { "You're hemmed in." }
+  (tip, advice) = remark.cut_text(trouble)
+  if moves_left(tip) is some(left) and (game.hill.is_spent() or game.is_hemmed_in()) {
+    expect advice?.trim_end() == " Keep following the tip."
+    expect solver.wins(game, left)
+  } else {
+    expect not screen.text().contains("Keep following")
+  }
+}
+
+test "she's told to keep following the tip just when she's warned on its way, and it then wins" (
+  outing: Outing,
+) {
+  outing.check_each_screen(check_tip)
+}
+
+// Few drawn outings meet a warning while she follows the tip. These are the turns on which one
+// begins.
+const warned_on_the_way: List<(HillId, u8)> = [
+  (:named(5), 30),
+  (:wild(16), 40),
+  (:wild(257), 35),
+  (:wild(516), 10),
+  (:wild(757), 33),
+]
+
+test "that holds if she then follows it to the end" {
+  (hill, _) = warned_on_the_way[each(0..warned_on_the_way.size)]
+  Outing { hill, followed: 255, strayed: [] }.check_each_screen(check_tip)
+}
+
+test "and if she then strays" (choice: u8, strayed: List<u8>) {
+  (hill, followed) = warned_on_the_way[choice % warned_on_the_way.size]
+  Outing { hill, followed, strayed }.check_each_screen(check_tip)
 }
