@@ -27,6 +27,7 @@
 17. No mark shows unless an uncovered vent is bubbling.
 18. If no `?` is on the map, and she waits and just one vent erupts, none of its mud lands on an
     unmarked tile.
+19. She's told to keep following the tip only when its remaining moves win.
 
 ## Other rules that a player would notice
 - In a turn she acts first, then mud dries, and then each chamber either erupts or fills.
@@ -94,7 +95,8 @@
   next move, undo or restart, and T then takes both away.
 - While her turns so far match the third tip, its next move is in brackets.
 - A warning that the mud has run out, or that she's hemmed in, shows under the third tip, without
-  its advice.
+  its advice. While her turns so far match the tip, it goes on, in the same row: "Keep following the
+  tip."
 
 ### Marks
 - While a vent is bubbling and uncovered, each tile where she can expect its mud to land has a mark.

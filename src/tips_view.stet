@@ -20,7 +20,7 @@ pub fn show(tip: Tip, level: Level, played: [Action]) {
 }
 
 // Where she has got to in a solution, unless she has strayed from it.
-fn next_turn(solution: [Action], played: [Action]) -> Size? {
+pub fn next_turn(solution: [Action], played: [Action]) -> Size? {
   if solution.first_items(played.size) == played { played.size } else { none }
 }
 

@@ -62,6 +62,16 @@ test "the last tip doesn't hide a warning, even when it takes two rows" {
   var hills = copy levels.all
   hills[6].deep_mud = 0
   var player = Player.new(hills: hills)
-  expect player.press("7ttt").text().lines()[22].trim() == "The hill has run out of mud."
+  expect player.press("7tttd").text().lines()[22].trim() == "The hill has run out of mud."
   expect remarks_after("4tttdsedsdeawwwwwdddddsa" + ".".repeat(12))[1] == "You're hemmed in."
+}
+
+test "nor that she should keep following it" {
+  // Once The Leak has run out of mud, waiting only makes its solution longer.
+  var hills = copy levels.all
+  solution = hills[5].solution
+  hills[5].solution = solution[..30] + List.filled(30, Action.wait) + solution[30..]
+  var player = Player.new(hills: hills)
+  expect player.press("6ttt" + solutions[5][..30]).text().lines()[22].trim()
+    == "The hill has run out of mud. Keep following the tip."
 }

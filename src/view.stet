@@ -259,7 +259,9 @@ fn messages(app: App) {
 
     // The solution stays as she plays, so it mustn't hide a warning. There's one row left for that.
     if tip is :solution and warning(game) is some((trouble, _)) {
-      ui.label(trouble, style: ink(ember))
+      has_strayed = tips_view.next_turn(app.level().solution, app.attempt().actions) is none
+      advice = if has_strayed { "" } else { " Keep following the tip." }
+      ui.label(trouble + advice, style: ink(ember))
     }
   } else if warning(game) is some((trouble, advice)) {
     ui.text("{trouble} {advice}", style: ink(ember))
