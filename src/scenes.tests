@@ -362,3 +362,13 @@ test "so she is if she's hemmed in, until she puts the tip away" with scenarios 
       == "You're hemmed in. If waiting doesn't open a way out, press U to undo."
   })
 }
+
+test "a marked tile can stay dry, so the guide only says where mud would land" with scenarios {
+  with_window((edit window) => {
+    expect tiles_with(window.press("1" + up + right.repeat(3) + left), '?').has((8, 5))
+    guide = window.press("?").text()
+    expect guide.contains("where mud would land if that vent alone erupted now.")
+    erupting = window.press("? ")
+    expect erupting.text().contains("A hiccups") and tiles_with(erupting, '≈') == []
+  })
+}
