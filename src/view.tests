@@ -1,3 +1,4 @@
+import ./forecast { Mark }
 import ./helpers { keys_for, solutions }
 import ./levels
 import ./player { Player }
@@ -345,8 +346,38 @@ test "the guide says how her reach is marked" {
   expect screen_after("?").contains("you can reach are bold and white.")
 }
 
-test "the guide explains the mark, and why there may be only one" {
-  expect screen_after("?").contains(each("×   where a bubbling vent's mud", "just its first unit"))
+test "the guide explains each mark that the map can show" {
+  expect screen_after("?").contains("  {map_view.mark_symbol(each(Mark.all))}   marks ")
+}
+
+// Each sentence is a promise to her, so check any new one against the rules in NOTES.md.
+test "the whole guide shows, and promises no more than the rules do" {
+  expect screen_after("wddda?").lines().map(line => line.trim_end()).join("\n") == """
+     Field guide
+
+     Hidden chambers fill from the deep mud with every turn. A full one empties
+     through its easiest open vent, which always bubbles first. Stand on a vent, or
+     cap it with a stone, and the mud has to find another way out.
+
+     Mud takes the steepest way down, around you and your stones. Each unit raises
+     a tile by one level, and dries in three turns. Only sinkholes give it back.
+     Each vent's marks show where mud would land if that vent alone erupted now.
+
+     @   you                                ·   the vent is quiet
+     ≡≡  your notebook                      o   bubbling, and about to erupt
+     ●   a stone                            ▲   erupting
+     ·A  a vent                             _   covered, by you or a stone
+     ≈≈  wet mud                            ø   covered, but still bubbling
+     ··  dried mud                          !   knocking: a connected vent erupted
+     ~   scalding water                     ×   marks all of a bubbling vent's mud
+     ╰╯  a sinkhole                         ?   marks just its first unit, until
+     ▙▂  a cliff                                you've seen it erupt or knock
+
+     You can step up or down one level. Heights you can reach are bold and white.
+     Walk with the arrows, WASD or HJKL. E picks up the stone that you're standing
+     on, or puts down the one that you're carrying.
+     Any key back
+    """
 }
 
 test "the key that closes the guide does nothing else" {
