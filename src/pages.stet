@@ -2,6 +2,8 @@
 import extra/term_ui as ui
 import extra/tui { Run, Style }
 import ./app { App, HillId, wild_line }
+import ./forecast { Mark }
+import ./map_view
 import ./notes_view { mark }
 import ./palette { badge, chalk, ember, gold, ink, pencil, sky }
 
@@ -78,9 +80,13 @@ const paragraphs: List<Text> = [
     + "open vent, which always bubbles first. Stand on a vent, or cap it with a stone, and the mud "
     + "has to find another way out.",
   "Mud takes the steepest way down, around you and your stones. Each unit raises a tile by one "
-    + "level, and dries in three turns. Only sinkholes give it back.",
-  "You can step up or down one level. Heights you can reach are bold and white.",
+    + "level, and dries in three turns. Only sinkholes give it back. Each vent's marks show where "
+    + "mud would land if that vent alone erupted now.",
 ]
+
+fn forecast_mark(kind: Mark) -> Run {
+  Run { text: map_view.mark_symbol(kind), style: badge(ember) }
+}
 
 fn legend(entries: [(Run, Str)]) {
   ui.column(width: :fill, () => {
@@ -119,15 +125,16 @@ pub fn guide() {
       (mark(:covered), "covered, by you or a stone"),
       (mark(:rattling), "covered, but still bubbling"),
       (mark(:knocking), "knocking: a connected vent erupted"),
-      (Run { text: "×", style: badge(ember) }, "where a bubbling vent's mud will"),
-      (Run { text: "" }, "land: just its first unit, until"),
+      (forecast_mark(:whole), "marks all of a bubbling vent's mud"),
+      (forecast_mark(:partial), "marks just its first unit, until"),
       (Run { text: "" }, "you've seen it erupt or knock"),
     ])
   })
 
   ui.label("")
   ui.text(
-    "Walk with the arrows, WASD or HJKL. E picks up the stone that you're standing on, "
+    "You can step up or down one level. Heights you can reach are bold and white. "
+      + "Walk with the arrows, WASD or HJKL. E picks up the stone that you're standing on, "
       + "or puts down the one that you're carrying."
   )
 }
