@@ -13,6 +13,7 @@ const right = "\x1b[C"
 const left = "\x1b[D"
 const question = "Quit? Nothing is saved. Y quits, and any other key stays."
 const menu_keys = "↑↓ choose  Enter set out  ? guide  Q quit"
+const hill_keys = "←↑↓→ walk  Space wait  E stone  U undo  R restart  T tip  ? guide  Q menu"
 
 data Window { program: HostProcess, pane: Pane, bytes_shown: Size = 0 }
 
@@ -370,5 +371,20 @@ test "a marked tile can stay dry, so the guide only says where mud would land" w
     expect guide.contains("where mud would land if that vent alone erupted now.")
     erupting = window.press("? ")
     expect erupting.text().contains("A hiccups") and tiles_with(erupting, '≈') == []
+  })
+}
+
+test "a wild hill's introduction warns that the mud may run out, as it does on 757" with scenarios {
+  with_window((edit window) => {
+    for keys in ["81\r", "q8757\r"] {
+      screen = window.press(keys)
+      expect remark(screen)
+        == "Nobody has surveyed this hill. Watch the vents, cover some to learn how they're "
+          + "connected, and let the mud build your way. The mud may run out as you watch, but a "
+          + "restart keeps the links you've found."
+      expect shows(screen, "Wild hill", hill_keys)
+    }
+
+    expect remark(window.press(" ".repeat(33))).starts_with("The hill has run out of mud.")
   })
 }
