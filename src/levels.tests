@@ -13,11 +13,11 @@ test "every hill can be won in par" {
   expect game.turn == [21, 35, 36, 42, 65, 37, 68][number]
 }
 
-test "waiting never opens a way to the notebook" {
-  patience.check_waiting_fails(all[each(0..all.size)].start())
+test "waiting never opens a way to the notebook, or uses up the mud unannounced" {
+  patience.check_waiting(all[each(0..all.size)])
 }
 
-test "nor does any timing of her steps, if she leaves the mud alone" {
+test "no timing of her steps opens a way, if she leaves the mud alone" {
   // A search that never left the start would show nothing.
   expect patience.check_timing_fails(all[each(0..all.size)].start()) > 20
 }

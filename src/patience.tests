@@ -3,9 +3,11 @@ import ./game { Game }
 import ./grid { Direction, Spot }
 import ./ground { Ground }
 import ./hill { Hill }
+import ./levels { Level }
 
-pub fn check_waiting_fails(take start: Game) {
-  var game = start, earlier = List<Hill>()
+// Waiting never opens a way, and if it uses up the mud, the introduction has warned her.
+pub fn check_waiting(level: Level) {
+  var game = level.start(), earlier = List<Hill>()
 
   // Once the hill is as it was on an earlier turn, it can only repeat itself.
   loop {
@@ -13,6 +15,12 @@ pub fn check_waiting_fails(take start: Game) {
     game.play(:wait)
     if earlier.has(game.hill) { break }
     earlier.push(game.hill)
+  }
+
+  if game.hill.is_spent() {
+    expect ["running out of mud", "mud may run out"].any(
+      words => level.introduction.contains(words)
+    )
   }
 }
 

@@ -120,7 +120,7 @@ test "every wild hill has what it should, is won in par as its tips say, and isn
     check_par(hill)
     check_hint(hill)
     check_structures(hill)
-    patience.check_waiting_fails(hill.start())
+    patience.check_waiting(hill)
     expect patience.check_timing_fails(hill.start()) > 1
   }
 }
