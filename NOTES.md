@@ -76,7 +76,8 @@
 - A wild hill has the usual size, four to nine vents in two or three chambers, and one to three
   stones. Some chamber has at least three vents. It has slopes, cliffs and water.
 - Its vents are lettered from A, column by column from the west and north first. Every wild hill has
-  the same introduction.
+  the same introduction, which ends by warning that the mud may run out as she watches, but that a
+  restart keeps her links.
 - It can't be won by any timing of her steps while the mud goes where it would without her.
 - Its par is the length of the shortest solution that the program knows: 20 to 120 turns, with no
   wait that could simply be left out.

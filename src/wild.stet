@@ -19,7 +19,8 @@ const most_rivals = 4
 
 const introduction =
   "Nobody has surveyed this hill. Watch the vents, cover some to learn how they're "
-    + "connected, and let the mud build your way."
+    + "connected, and let the mud build your way. The mud may run out as you watch, but a restart "
+    + "keeps the links you've found."
 
 // Any change to how the dice are used, here or in the modules below, changes the hills that players
 // know by number.
