@@ -388,3 +388,10 @@ test "a wild hill's introduction warns that the mud may run out, as it does on 7
     expect remark(window.press(" ".repeat(33))).starts_with("The hill has run out of mud.")
   })
 }
+
+test "on every terminal, a vent between two cliffs shows ≈ until it's dry" with scenarios {
+  with_window(each(terminals), (edit window) => {
+    expect tile_at(window.press("8282\r" + " ".repeat(6)), (4, 6)) == "▌·C3▙▂≈▂".char_list()
+    expect tile_at(window.press("  "), (4, 6)) == "▌·C3▙▂▂▂".char_list()
+  })
+}
