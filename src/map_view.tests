@@ -1,4 +1,7 @@
+import ./chamber { Plumbing, Vent }
 import ./helpers { solutions, strip_game, yard_after }
+import ./hill { Hill }
+import ./layout { Layout }
 import ./levels
 import ./moves { actions }
 
@@ -169,4 +172,53 @@ test "a mark shows on any tile, and takes the place of nothing but its texture" 
       }
     }
   }
+}
+
+const crowded = Spot { column: 1, row: 1 }
+
+type Occupant = nothing | vent | notebook
+
+// On the second turn, mud runs east from the crowded spot, whether the vent is on it or north of
+// it.
+fn crowded_game(tile: Tile, cliffs: [Direction], occupant: Occupant) -> Game {
+  var terrain = Ground { tiles: [Tile { rock: tile.rock, mud: tile.mud + 1 }; grid.spot_count] }
+  terrain.tiles[crowded.index()] = tile
+  for direction in Direction.all {
+    next = crowded.toward(direction) else panic("the crowded spot is on an edge")
+    if cliffs.has(direction) { terrain.tiles[next.index()].mud += 1 }
+    if direction is :east {
+      terrain.tiles[next.index()] = Tile { rock: ground.sinkhole_level }
+    }
+  }
+
+  spot = if occupant is :vent { crowded } else { Spot { column: 1, row: 0 } }
+  plumbing = Plumbing { capacity: 1, inflow: 1, vents: [Vent { name: 'A', spot, resistance: 0 }] }
+  Game.new(Layout {
+    hill: Hill.new(terrain, [plumbing], 1),
+    start: Spot { column: 9, row: 0 },
+    notebook: if occupant is :notebook { crowded } else { Spot { column: 9, row: 7 } },
+    stones: [],
+  })
+}
+
+test "a tile shows ≈ just when it's wet, and all else that's on it too" {
+  tile = Tile { rock: each(2, 9), mud: 1, wet_turns: each(0, 3) }
+  (has_west, has_south) = (each(false, true), each(false, true))
+  cliffs =
+    Direction.all.filter(side => (side is :west and has_west) or (side is :south and has_south))
+  occupant = each(Occupant.all)
+  var game = crowded_game(tile, cliffs, occupant), marks: Marks = Map()
+  for _ in 0..each(0..3) { game.play(:wait) }
+  if each(false, true) { marks[crowded] = each(Mark.all) }
+
+  picture = Picture.of(game, marks)
+  shown = List.filled_by(8, i => "{picture.cell(crowded, i % 4, i / 4).symbol}").join("")
+  expect shown.contains("≈") == (tile.wet_turns > 0)
+  expect shown.contains("{tile.height()}")
+  expect shown.contains(["·A", "°A", "▲A"][game.turn]) == (occupant is :vent)
+  expect shown.contains("≡≡") == (occupant is :notebook)
+  expect shown.contains("→") == (game.turn == 2)
+  expect (shown.contains("▌") or shown.contains("▙")) == has_west
+  expect (shown.contains("▂") or shown.contains("▙")) == has_south
+  for _, mark in marks { expect shown.contains(mark_symbol(mark)) }
 }

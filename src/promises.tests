@@ -3,6 +3,7 @@
 import extra/tui { Frame }
 import ./app { HillId }
 import ./game { Action, Game }
+import ./grid
 import ./helpers { keys_for }
 import ./moves
 import ./player { Player, tiles_with }
@@ -84,4 +85,11 @@ test "that holds if she then follows it to the end" {
 test "and if she then strays" (choice: u8, strayed: List<u8>) {
   (hill, followed) = warned_on_the_way[choice % warned_on_the_way.size]
   Outing { hill, followed, strayed }.check_each_screen(check_tip)
+}
+
+test "the tiles that show ≈ are just the wet ones" (outing: Outing) {
+  outing.check_each_screen((screen, game) => {
+    wet = grid.spots.filter(spot => game.hill.ground.at(spot).wet_turns > 0)
+    expect tiles_with(screen, '≈') == wet.map(spot => (spot.column + 1, spot.row + 1))
+  })
 }
