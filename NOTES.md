@@ -28,6 +28,7 @@
 18. If no `?` is on the map, and she waits and just one vent erupts, none of its mud lands on an
     unmarked tile.
 19. She's told to keep following the tip only when its remaining moves win.
+20. With or without color, a tile shows `≈` just when it's wet.
 
 ## Other rules that a player would notice
 - In a turn she acts first, then mud dries, and then each chamber either erupts or fills.
@@ -44,6 +45,8 @@
 - Mud leaves a vent one unit at a time. Each rolls to the lowest neighboring tile until none is
   lower. Ties go north, east, south and then west. No mud leaves by the edge of the map.
 - Mud that settles on a vent raises it, and doesn't block it.
+- A wet tile's `≈` hides no height, vent, arrow or mark, nor the notebook. It may take the place of
+  part of a cliff's line, but each cliff still shows.
 - Each hill is one game, with plumbing that's the same every time it's played.
 - She carries one stone at a time, and a tile holds one. She can walk over a stone, and picking one
   up or putting it down takes a turn.

@@ -27,6 +27,7 @@ pub fn draw(edit frame: Frame, game: Game, marks: Marks, beat: Size) {
       spot = Spot { column, row }
       draw_tile(edit frame, spot, terrain.at(spot), beat)
       draw_cliffs(edit frame, spot, terrain)
+      draw_wetness(edit frame, spot, terrain.at(spot))
       draw_height(edit frame, spot, terrain.at(spot), reachable.has(spot))
     }
   }
@@ -118,6 +119,14 @@ fn draw_cliffs(edit frame: Frame, spot: Spot, terrain: Ground) {
     put(edit frame, spot, (0, 0), "▌", style)
     put(edit frame, spot, (0, 1), if has_south_cliff { "▙" } else { "▌" }, style)
   }
+}
+
+// Cliffs and what's drawn later can hide all of a tile's texture. So wet mud takes back one cell,
+// which only part of a cliff's line could want.
+fn draw_wetness(edit frame: Frame, spot: Spot, tile: Tile) {
+  if tile.surface() is not :wet_mud { return }
+  offset = if has_two_digits(tile) { (0, 0) } else { (2, 1) }
+  put(edit frame, spot, offset, "≈", style_on(tile, palette.ember))
 }
 
 pub table arrow(direction: Direction) -> Str {

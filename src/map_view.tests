@@ -119,7 +119,7 @@ fn Picture.check_tile(self, spot: Spot, game: Game, is_reachable: Bool) {
   expect (digit.color == palette.chalk) == is_reachable
   expect digit.is_bold == is_reachable
 
-  // A cliff along the south edge hides the texture.
+  // A cliff along the south edge can hide the texture.
   texture = @cell(spot, 2, 1).symbol
   if texture != '▂' {
     expect (texture == '≈') == (tile.wet_turns > 0)
