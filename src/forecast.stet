@@ -28,14 +28,20 @@ pub fn Forecast.observe(edit self, game: Game) {
   }
 }
 
-// The spots that the map marks.
+// The spots that the map marks, and how.
 pub fn Forecast.marks(self, game: Game) -> Marks {
   claim every spot: Spot {
     result.has(spot)
       == (not game.is_won() and any chamber in game.hill.chambers {
-        any vent in chamber.bubbling {
-          any flow in @expected_flows(vent, chamber, game) { flow.end == spot }
-        }
+        any vent in chamber.bubbling { @expects_mud_at(spot, vent, chamber, game) }
+      })
+  }
+
+  // A mark is partial just when it's for some vent whose amount she doesn't know.
+  claim every spot: Spot {
+    (result.get(spot) == :partial)
+      == (not game.is_won() and any chamber in game.hill.chambers {
+        any vent in chamber.bubbling { @marks_partly(spot, vent, chamber, game) }
       })
   }
 
@@ -50,10 +56,46 @@ pub fn Forecast.marks(self, game: Game) -> Marks {
 
   var marks: Marks = Map()
   if game.is_won() { return marks }
-  for chamber in game.hill.chambers {
-    for vent in chamber.bubbling {
+  for i, chamber in game.hill.chambers {
+    invariant every spot: Spot {
+      (marks.get(spot) == :partial) == any done in game.hill.chambers[..i] {
+        any vent in done.bubbling { @marks_partly(spot, vent, done, game) }
+      }
+    }
+
+    invariant every spot: Spot {
+      marks.has(spot) == any done in game.hill.chambers[..i] {
+        any vent in done.bubbling { @expects_mud_at(spot, vent, done, game) }
+      }
+    }
+
+    spec earlier = marks
+    for j, vent in chamber.bubbling {
+      invariant every spot: Spot {
+        (marks.get(spot) == :partial)
+          == (earlier.get(spot) == :partial
+            or any done in chamber.bubbling[..j] { @marks_partly(spot, done, chamber, game) })
+      }
+
+      invariant every spot: Spot {
+        marks.has(spot)
+          == (earlier.has(spot)
+            or any done in chamber.bubbling[..j] { @expects_mud_at(spot, done, chamber, game) })
+      }
+
       mark = if @measured.has(vent.name) { Mark.whole } else { :partial }
-      for flow in @expected_flows(vent, chamber, game) {
+      flows = @expected_flows(vent, chamber, game)
+      spec others = marks
+      for k, flow in flows {
+        invariant every spot: Spot {
+          marks.get(spot)
+            == if others.get(spot) != :partial and any done in flows[..k] { done.end == spot } {
+              some(mark)
+            } else {
+              others.get(spot)
+            }
+        }
+
         // A partial mark is her only sign that more mud may come, so no other takes its place.
         if marks.get(flow.end) != :partial { marks[flow.end] = mark }
       }
@@ -61,6 +103,20 @@ pub fn Forecast.marks(self, game: Game) -> Marks {
   }
 
   marks
+}
+
+spec fn Forecast.expects_mud_at(
+  self,
+  spot: Spot,
+  vent: Vent,
+  chamber: Chamber,
+  game: Game,
+) -> Bool {
+  any flow in @expected_flows(vent, chamber, game) { flow.end == spot }
+}
+
+spec fn Forecast.marks_partly(self, spot: Spot, vent: Vent, chamber: Chamber, game: Game) -> Bool {
+  not @measured.has(vent.name) and @expects_mud_at(spot, vent, chamber, game)
 }
 
 // Takes one bubbling vent by itself, as if it erupted now.
@@ -96,5 +152,46 @@ pub proof fn no_mark_is_false(forecast: Forecast, before: Game, after: Game, i: 
 
   if forecast.expected_flows(vent, before.hill.chambers[i], before) returns flows {
     ground.pours_begin_alike(before.hill.ground, flows, after.hill.flows, before.covered())
+  }
+}
+
+// If no mark is partial, and she waits and just one vent erupts, all of its mud ends on marked
+// spots.
+pub proof fn unmarked_spots_are_safe(
+  forecast: Forecast,
+  before: Game,
+  after: Game,
+  i: Size,
+  vent: Vent,
+) {
+  require not before.is_won(), after.follows_wait(before), i < after.hill.chambers.size
+  require after.hill.chambers[i].eruption?.vent == vent
+  require every j in 0..after.hill.chambers.size {
+    j == i or after.hill.chambers[j].eruption is none
+  }
+
+  claim if forecast.expected_flows(vent, before.hill.chambers[i], before) returns _
+      and forecast.marks(before) returns marks
+      and every spot: Spot { marks.get(spot) != :partial } {
+    every flow in after.hill.flows { marks.has(flow.end) }
+  }
+
+  if forecast.expected_flows(vent, before.hill.chambers[i], before) returns flows
+      and forecast.marks(before) returns marks
+      and every spot: Spot { marks.get(spot) != :partial } {
+    prove every flow in after.hill.flows { flow.source() == vent.spot }
+    prove before.hill.chambers[i].bubbling.has(vent)
+    prove flows.size > 0
+    prove every flow in flows {
+      forecast.expects_mud_at(flow.end, vent, before.hill.chambers[i], before)
+    }
+
+    prove every flow in flows { marks.has(flow.end) }
+    prove marks.get(flows[0].end) != :partial
+    prove not forecast.marks_partly(flows[0].end, vent, before.hill.chambers[i], before)
+    prove forecast.measured.has(vent.name)
+    prove flows.size == after.hill.flows.size
+    ground.pours_begin_alike(before.hill.ground, flows, after.hill.flows, before.covered())
+    prove every k in 0..flows.size { marks.has(after.hill.flows[k].end) }
   }
 }
