@@ -56,19 +56,7 @@ pub fn Forecast.marks(self, game: Game) -> Marks {
 
   var marks: Marks = Map()
   if game.is_won() { return marks }
-  for i, chamber in game.hill.chambers {
-    invariant every spot: Spot {
-      (marks.get(spot) == :partial) == any done in game.hill.chambers[..i] {
-        any vent in done.bubbling { @marks_partly(spot, vent, done, game) }
-      }
-    }
-
-    invariant every spot: Spot {
-      marks.has(spot) == any done in game.hill.chambers[..i] {
-        any vent in done.bubbling { @expects_mud_at(spot, vent, done, game) }
-      }
-    }
-
+  for chamber in game.hill.chambers {
     spec earlier = marks
     for j, vent in chamber.bubbling {
       invariant every spot: Spot {
@@ -179,19 +167,10 @@ pub proof fn unmarked_spots_are_safe(
   if forecast.expected_flows(vent, before.hill.chambers[i], before) returns flows
       and forecast.marks(before) returns marks
       and every spot: Spot { marks.get(spot) != :partial } {
-    prove every flow in after.hill.flows { flow.source() == vent.spot }
     prove before.hill.chambers[i].bubbling.has(vent)
-    prove flows.size > 0
-    prove every flow in flows {
-      forecast.expects_mud_at(flow.end, vent, before.hill.chambers[i], before)
-    }
-
-    prove every flow in flows { marks.has(flow.end) }
-    prove marks.get(flows[0].end) != :partial
     prove not forecast.marks_partly(flows[0].end, vent, before.hill.chambers[i], before)
     prove forecast.measured.has(vent.name)
     prove flows.size == after.hill.flows.size
     ground.pours_begin_alike(before.hill.ground, flows, after.hill.flows, before.covered())
-    prove every k in 0..flows.size { marks.has(after.hill.flows[k].end) }
   }
 }
