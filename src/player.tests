@@ -21,15 +21,20 @@ pub fn Player.press(edit self, keys: Str) -> Frame {
 pub type Place = (Int, Int)
 
 // The eight cells of a tile, upper row first.
-pub fn tile_at(screen: Frame, place: Place) -> List<Char> {
-  (column, row) = place
-  screen.text()
-    .lines()[2 * row - 1..=2 * row]
-    .flat_map(line => copy line.pad_end(80).char_list()[4 * column - 3..=4 * column])
-}
+pub fn tile_at(screen: Frame, place: Place) -> List<Char> { tile_in(symbols(screen), place) }
 
 // The tiles that show this symbol, in reading order.
 pub fn tiles_with(screen: Frame, symbol: Char) -> List<Place> {
+  rows = symbols(screen)
   places = grid.spots.map(spot => (spot.column + 1, spot.row + 1))
-  places.filter(place => tile_at(screen, place).has(symbol))
+  places.filter(place => tile_in(rows, place).has(symbol))
+}
+
+fn symbols(screen: Frame) -> List<List<Char>> {
+  screen.text().lines().map(line => line.pad_end(80).char_list())
+}
+
+fn tile_in(rows: [List<Char>], place: Place) -> List<Char> {
+  (column, row) = place
+  rows[2 * row - 1..=2 * row].flat_map(line => copy line[4 * column - 3..=4 * column])
 }

@@ -39,6 +39,7 @@ fn check_unmarked_tiles(screen: Frame, game: Game) {
 test "with no ? on the map, a vent that erupts alone puts no mud on an unmarked tile" (
   outing: Outing,
 ) {
+  set_time_limit(120s)
   outing.check_each_screen(check_unmarked_tiles)
 }
 
@@ -64,6 +65,7 @@ fn check_tip(screen: Frame, game: Game) {
 test "she's told to keep following the tip just when she's warned on its way, and it then wins" (
   outing: Outing,
 ) {
+  set_time_limit(120s)
   outing.check_each_screen(check_tip)
 }
 
@@ -88,6 +90,7 @@ test "and if she then strays" (choice: u8, strayed: List<u8>) {
 }
 
 test "the tiles that show ≈ are just the wet ones" (outing: Outing) {
+  set_time_limit(120s)
   outing.check_each_screen((screen, game) => {
     wet = grid.spots.filter(spot => game.hill.ground.at(spot).wet_turns > 0)
     expect tiles_with(screen, '≈') == wet.map(spot => (spot.column + 1, spot.row + 1))

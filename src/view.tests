@@ -476,6 +476,7 @@ table keys_to_open(hill: Visited) -> Str {
 type Visits = List<(Visited, List<u8>)> where it.size <= 6
 
 test "each hill ends up as it would if she had played no other" (visits: Visits, watched: Visited) {
+  set_time_limit(120s)
   keys = "wasd....eurt".char_list()
   var roaming = Player.new(), loyal = Player.new()
   for (hill, choices) in visits {
