@@ -167,6 +167,14 @@ test "each T shows the next tip, and a fourth takes them away" with scenarios {
   })
 }
 
+test "a wild hill's second tip says what to cover for each crossing, in order" with scenarios {
+  with_window((edit window) => {
+    expect remark(window.press("81\rtt"))
+      == "Tip 2 of 3: First stand on I, so that F builds a ramp. "
+        + "Next cap H, then stand on E, so that C builds a ramp."
+  })
+}
+
 test "after a turn, T begins again at the first tip" with scenarios {
   with_window((edit window) => {
     expect remark(window.press("1tt t")) == "Tip 1 of 3: The par solution walks on mud from B."
@@ -361,6 +369,21 @@ test "so she is if she's hemmed in, until she puts the tip away" with scenarios 
       == "You're hemmed in. Keep following the tip."
     expect remark(window.press("t"))
       == "You're hemmed in. If waiting doesn't open a way out, press U to undo."
+  })
+}
+
+test "a refusal hides the third tip and its warning until she moves, even after the guide"
+    with scenarios {
+  with_window((edit window) => {
+    for keys in ["6ttt{solutions[5][..30]}e", "?x"] {
+      refused = window.press(keys)
+      expect remark(refused) == "There's no stone here. Stand on one to pick it up."
+      expect refused.text().contains("Turn 30 ")
+    }
+
+    moved = window.press(right)
+    expect moved.text().contains("Turn 31 ")
+    expect under_tip(moved) == "The hill has run out of mud. Keep following the tip."
   })
 }
 

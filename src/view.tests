@@ -92,6 +92,16 @@ test "the screen tells what the vents have just done" {
   expect screen_from_menu("4....").contains("B belches 6 mud.")
 }
 
+test "three covered vents knock together" {
+  expect screen_from_menu("5" + solutions[4][..47]).lines()[18].trim()
+    == "B belches 6 mud, and A and C and D knock together!"
+}
+
+test "eruptions are told in alphabetical order, and then what's bubbling" {
+  expect screen_from_menu("845\r    ").lines()[18].trim()
+    == "E hiccups 3 mud. F belches 6 mud. A is bubbling."
+}
+
 test "it says when the mud has run out" {
   expect screen_after("wddd" + ".".repeat(60)).contains("run out of mud")
 }
@@ -215,6 +225,13 @@ test "neither a paste nor the passing of time answers the question" {
 
 test "a small window asks for more room" {
   expect screen_from_menu("", each((79, 24), (80, 23))).contains("needs 80 columns")
+}
+
+test "a large window has the same page in its middle, and nothing around it" {
+  page = screen_from_menu("1").lines().map(line => " ".repeat(10) + line)
+  margin = List.filled(3, Text())
+  expect screen_from_menu("1", (100, 30)).split('\n').map(line => line.trim_end())
+    == (margin + page + margin).map(line => line.trim_end())
 }
 
 test "the notes chart each vent, and show a link once it's found" {
@@ -442,6 +459,14 @@ test "a wild hill keeps its best score, and starts again once it's won" {
   expect not screen_from_menu("{keys}q").contains("won in")
   expect screen_from_menu("{keys}q85\r").contains("Turn 0 ")
   expect screen_from_menu("{keys}q85\rq").contains("par {par}   won in {par}")
+}
+
+test "a win by standing in the mud's way counts, even under par" {
+  keys = "8597\rwd" + " ".repeat(19) + "sawwwwdwwwd"
+  expect screen_from_menu(keys).lines()[18].trim()
+    == "Your notebook, only slightly muddy! That took 32 turns, 47 under par."
+  expect screen_from_menu("{keys}q").lines()[19].trim()
+    == "@ 8. Wild hills (597)     par 79   won in 32"
 }
 
 // The wild hill with the longest par.
