@@ -36,6 +36,11 @@ pub fn Attempt.new(start: Game) -> Attempt {
 
 pub fn Attempt.marks(self) -> Marks { @forecast.marks(@game) }
 
+// Whether her turns so far are the first of this solution's.
+pub fn Attempt.is_following(self, solution: [Action]) -> Bool {
+  solution.first_items(@actions.size) == @actions
+}
+
 pub fn Attempt.play(edit self, action: Action) {
   claim terminates
   claim if fails { identical(self, old self) }

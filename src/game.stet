@@ -17,6 +17,9 @@ pub type Refusal =
   | stone_in_the_way
   | already_won
 
+// A sign that the hill may be lost, though play goes on.
+pub type Trouble = out_of_mud | hemmed_in
+
 pub type Game {
   pub readonly hill: Hill,
   pub readonly geologist: Spot,
@@ -163,6 +166,10 @@ pub fn Game.is_hemmed_in(self) -> Bool {
   reachable = @reachable()
   vents = @hill.chambers.flat_map(chamber => chamber.plumbing.vents)
   not reachable.has(@notebook) and not vents.any(vent => reachable.has(vent.spot))
+}
+
+pub fn Game.trouble(self) -> Trouble? {
+  if @hill.is_spent() { :out_of_mud } else if @is_hemmed_in() { :hemmed_in } else { none }
 }
 
 spec fn Game.allows(self, action: Action) -> Bool {

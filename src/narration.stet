@@ -1,6 +1,6 @@
 // Puts what happens on the hill into words.
 import ./chamber { Eruption }
-import ./game { Game, Refusal }
+import ./game { Game, Refusal, Trouble }
 import ./notes
 
 pub table of_refusal(refusal: Refusal) -> Str {
@@ -13,6 +13,23 @@ pub table of_refusal(refusal: Refusal) -> Str {
   :no_stone         => "There's no stone here. Stand on one to pick it up."
   :stone_in_the_way => "There's a stone here already."
   :already_won      => "You have your notebook back."
+}
+
+table of_trouble(trouble: Trouble) -> Str {
+  :out_of_mud => "The hill has run out of mud."
+  :hemmed_in  => "You're hemmed in."
+}
+
+table advice_for(trouble: Trouble) -> Str {
+  :out_of_mud => "If there's no way across, press U to undo or R to restart."
+  :hemmed_in  => "If waiting doesn't open a way out, press U to undo."
+}
+
+pub fn warning(trouble: Trouble) -> Text { "{of_trouble(trouble)} {advice_for(trouble)}" }
+
+// This has to fit in the one row that the third tip leaves.
+pub fn warning_under_tip(trouble: Trouble, is_following_tip: Bool) -> Text {
+  of_trouble(trouble) + if is_following_tip { " Keep following the tip." } else { "" }
 }
 
 // Tells what the vents did in the latest turn, in alphabetical order.

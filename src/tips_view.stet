@@ -1,6 +1,7 @@
 // Shows a tip below the map.
 import extra/term_ui as ui
 import extra/tui { Run }
+import ./attempt { Attempt }
 import ./game { Action }
 import ./levels { Level }
 import ./map_view
@@ -10,18 +11,12 @@ import ./tips { Tip }
 // The longest solution then takes two rows.
 const moves_per_row = 60
 
-// `played` has her turns so far.
-pub fn show(tip: Tip, level: Level, played: [Action]) {
+pub fn show(tip: Tip, level: Level, attempt: Attempt) {
   match tip {
     :vents => ui.text(tip.heading() + tips.of_vents(level), style: ink(sky))
     :covers => ui.text(tip.heading() + level.hint, style: ink(sky))
-    :solution => show_moves(tip.heading(), level.solution, next_turn(level.solution, played))
+    :solution => show_moves(tip.heading(), level.solution, attempt)
   }
-}
-
-// Where she has got to in a solution, unless she has strayed from it.
-pub fn next_turn(solution: [Action], played: [Action]) -> Size? {
-  if solution.first_items(played.size) == played { played.size } else { none }
 }
 
 table symbol(action: Action) -> Str {
@@ -30,7 +25,8 @@ table symbol(action: Action) -> Str {
   :stone           => "E"
 }
 
-fn show_moves(heading: Str, solution: [Action], next: Size?) {
+fn show_moves(heading: Str, solution: [Action], attempt: Attempt) {
+  next = if attempt.is_following(solution) { some(attempt.actions.size) } else { none }
   runs = List.filled_by(solution.size, turn => move_run(solution[turn], turn == next))
   for row, moves in runs.chunks(moves_per_row) {
     margin = if row == 0 { "{heading}" } else { " ".repeat(heading.size) }

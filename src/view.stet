@@ -2,7 +2,8 @@
 import extra/term_ui as ui
 import extra/tui { Event, Key, Run }
 import ./app { App }
-import ./game { Action, Game }
+import ./game { Action }
+import ./levels { Level }
 import ./map_view
 import ./narration
 import ./notes_view
@@ -10,6 +11,7 @@ import ./pages
 import ./palette { chalk, ember, gold, ink, pencil }
 import ./tips_view
 import ./wild
+import ./attempt
 
 const screen_columns = 80
 const screen_rows = 24
@@ -255,30 +257,20 @@ fn messages(app: App) {
   if app.refusal is some(refusal) {
     ui.text(narration.of_refusal(refusal), style: ink(ember))
   } else if app.tip is some(tip) {
-    tips_view.show(tip, app.level(), app.attempt().actions)
-
-    // The solution stays as she plays, so it mustn't hide a warning. There's one row left for that.
-    if tip is :solution and warning(game) is some((trouble, _)) {
-      has_strayed = tips_view.next_turn(app.level().solution, app.attempt().actions) is none
-      advice = if has_strayed { "" } else { " Keep following the tip." }
-      ui.label(trouble + advice, style: ink(ember))
-    }
-  } else if warning(game) is some((trouble, advice)) {
-    ui.text("{trouble} {advice}", style: ink(ember))
+    tips_view.show(tip, app.level(), app.attempt())
+    if tip is :solution { warn_under_tip(app.level(), app.attempt()) }
+  } else if game.trouble() is some(trouble) {
+    ui.text(narration.warning(trouble), style: ink(ember))
   } else {
     ui.text(app.level().introduction, style: ink(pencil))
   }
 }
 
-// What has gone wrong, and what she can do about it.
-fn warning(game: Game) -> (Str, Str)? {
-  if game.hill.is_spent() {
-    ("The hill has run out of mud.", "If there's no way across, press U to undo or R to restart.")
-  } else if game.is_hemmed_in() {
-    ("You're hemmed in.", "If waiting doesn't open a way out, press U to undo.")
-  } else {
-    none
-  }
+// The third tip stays as she plays, so it mustn't hide a warning.
+fn warn_under_tip(level: Level, attempt: attempt.Attempt) {
+  trouble = attempt.game.trouble() else return
+  warning = narration.warning_under_tip(trouble, attempt.is_following(level.solution))
+  ui.label(warning, style: ink(ember))
 }
 
 fn key_bar(keys: [(Str, Str)]) {
