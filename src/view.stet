@@ -3,15 +3,11 @@ import extra/term_ui as ui
 import extra/tui { Event, Key, Run }
 import ./app { App }
 import ./game { Action }
-import ./levels { Level }
-import ./map_view
-import ./narration
-import ./notes_view
+import ./hill_view
 import ./pages
-import ./palette { chalk, ember, gold, ink, pencil }
-import ./tips_view
+import ./palette { chalk, gold, ink, pencil }
 import ./wild
-import ./attempt
+import ./notes_view
 
 const screen_columns = 80
 const screen_rows = 24
@@ -50,7 +46,7 @@ fn show_page(app: App) {
   match app.page {
     _ if app.is_reading_guide => pages.guide()
     :menu | :number_question(_) => pages.menu(app, beat)
-    :hill => show_hill(app, beat)
+    :hill => hill_view.show(app, beat)
   }
 
   ui.spacer()
@@ -214,63 +210,6 @@ fn press_on_hill(edit app: App, key: Key) {
     :enter if app.attempt().game.is_won() => app.go_on()
     else => {}
   }
-}
-
-fn show_hill(app: App, beat: Size) {
-  status_bar(app)
-  ui.row(height: :fixed(map_view.height), gap: 2, () => {
-    ui.canvas(
-      width: :fixed(map_view.width),
-      (edit frame) => map_view.draw(edit frame, app.attempt().game, app.attempt().marks(), beat),
-    )
-    ui.column(width: :fill, () => notes_view.show(app.attempt()))
-  })
-
-  ui.label("")
-  messages(app)
-}
-
-fn status_bar(app: App) {
-  game = app.attempt().game
-  ui.row(gap: 3, () => {
-    number = if app.current is :named(index) { "{index + 1}. " } else { "" }
-    ui.label("{number}{app.level().name}", style: ink(gold, bold: true))
-    ui.spacer()
-    if game.is_carrying {
-      ui.label("● in hand", style: ink(chalk, bold: true))
-    } else if game.stones.has(game.geologist) {
-      ui.label("● underfoot", style: ink(pencil))
-    }
-
-    ui.label("Deep mud {game.hill.deep_mud}", style: ink(ember))
-    ui.label("Turn {game.turn} (par {app.level().par()})")
-  })
-}
-
-fn messages(app: App) {
-  game = app.attempt().game
-  if game.is_won() {
-    return ui.text(narration.of_win(game.turn, app.level().par()), style: ink(gold, bold: true))
-  }
-
-  ui.column(height: :fixed(2), () => ui.text(narration.of_turn(game)))
-  if app.refusal is some(refusal) {
-    ui.text(narration.of_refusal(refusal), style: ink(ember))
-  } else if app.tip is some(tip) {
-    tips_view.show(tip, app.level(), app.attempt())
-    if tip is :solution { warn_under_tip(app.level(), app.attempt()) }
-  } else if game.trouble() is some(trouble) {
-    ui.text(narration.warning(trouble), style: ink(ember))
-  } else {
-    ui.text(app.level().introduction, style: ink(pencil))
-  }
-}
-
-// The third tip stays as she plays, so it mustn't hide a warning.
-fn warn_under_tip(level: Level, attempt: attempt.Attempt) {
-  trouble = attempt.game.trouble() else return
-  warning = narration.warning_under_tip(trouble, attempt.is_following(level.solution))
-  ui.label(warning, style: ink(ember))
 }
 
 fn key_bar(keys: [(Str, Str)]) {

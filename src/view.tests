@@ -2,6 +2,7 @@ import ./forecast { Mark }
 import ./helpers { keys_for, solutions }
 import ./levels
 import ./player { Player }
+import ./map_view
 
 // Returns the text on the screen after these keys are typed.
 fn screen_from_menu(keys: Str, size: (Int, Int) = (80, 24)) -> Text {
