@@ -1,6 +1,8 @@
+import extra/tui { Key }
 import ./forecast { Mark }
 import ./helpers { keys_for, solutions }
 import ./levels
+import ./map_view
 import ./player { Player }
 import ./map_view
 
