@@ -1,13 +1,12 @@
 // The whole window: it shows the page that she's on, and hands her keys to keyboard.stet.
 import extra/term_ui as ui
-import extra/tui { Run }
 import ./app { App }
+import ./bottom_line
 import ./hill_view
 import ./keyboard
 import ./pages
-import ./palette { chalk, gold, ink, pencil }
+import ./palette { chalk, ink }
 import ./quit_question
-import ./wild
 import ./notes_view
 
 const screen_columns = 80
@@ -49,32 +48,7 @@ fn show_page(app: App) {
   }
 
   ui.spacer()
-  if app.is_asking_to_quit {
-    quit_question.show()
-  } else if app.page is :number_question(digits) {
-    ui.label("Wild hill number (1 to {wild.count}): {digits}", style: ink(gold, bold: true))
-  } else {
-    key_bar(key_help(app))
-  }
-}
-
-fn key_help(app: App) -> List<(Str, Str)> {
-  match app.page {
-    _ if app.is_reading_guide => [("Any key", "back")]
-    :number_question(_) => []
-    :menu => [("↑↓", "choose"), ("Enter", "set out"), ("?", "guide"), ("Q", "quit")]
-    :hill if app.attempt().game.is_won() => [("Enter", "go on"), ("R", "try again"), ("Q", "menu")]
-    :hill => [
-      ("←↑↓→", "walk"),
-      ("Space", "wait"),
-      ("E", "stone"),
-      ("U", "undo"),
-      ("R", "restart"),
-      ("T", "tip"),
-      ("?", "guide"),
-      ("Q", "menu"),
-    ]
-  }
+  bottom_line.show(app)
 }
 
 fn centered(page: fn()) {
@@ -86,16 +60,4 @@ fn centered(page: fn()) {
   })
 
   ui.spacer()
-}
-
-fn key_bar(keys: [(Str, Str)]) {
-  ui.row(
-    gap: 2,
-    () => for (key, purpose) in keys {
-      ui.styled_text(
-        [Run { text: key, style: ink(gold) }, Run { text: " {purpose}", style: ink(pencil) }],
-        wraps: false,
-      )
-    },
-  )
 }

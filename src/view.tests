@@ -5,6 +5,7 @@ import ./levels
 import ./map_view
 import ./player { Player }
 import ./map_view
+import ./wild
 
 // Returns the text on the screen after these keys are typed.
 fn screen_from_menu(keys: Str, size: (Int, Int) = (80, 24)) -> Text {
