@@ -93,19 +93,19 @@ pub fn Draft.roll(edit dice: Dice, country: Country) -> Draft? {
   }
 
   // She can stand on one rival, and needs a stone for each of the others.
-  var marks = Map.of_pairs([(landmarks[0], '@'), (notebook, '!')]), stone_count = 0
+  var occupants = Map.of_pairs([(landmarks[0], '@'), (notebook, '!')]), stone_count = 0
   for i, crossing in crossings {
     wanted = max(crossing.rivals.size - dice.pick([1, 1, 0]), 1)
     while stone_count < wanted {
-      marks[try sketch.place(edit dice, dice.pick(stretches[..=i]))] = '*'
+      occupants[try sketch.place(edit dice, dice.pick(stretches[..=i]))] = '*'
       stone_count += 1
     }
   }
 
   vent_names = names_by_place(chambers.flat_map(vents => vents))
-  for spot, name in vent_names { marks[spot] = name }
+  for spot, name in vent_names { occupants[spot] = name }
   Draft {
-    map: layout.write_map(sketch.ground, marks),
+    map: layout.write_map(sketch.ground, occupants),
     chambers: chambers.map(
       vents => roll_plan(edit dice, vents.map(vent => "{vent_names[vent]}").join(""))
     ),

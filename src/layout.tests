@@ -50,7 +50,7 @@ test "two chambers can't share a name, even one that isn't a capital letter" {
   expect "{(try runtime.last_stop()).message}".contains("the same name")
 }
 
-test "a stray mark, a start in the water or a vent that's listed twice stops the program" {
+test "an unknown occupant, a start in the water or a vent that's listed twice stops the program" {
   expect complaint("1@ 1! 1A 1b", "A").contains("capital letter")
   expect complaint("~@ 1! 1A", "A").contains("a digit")
   expect complaint("1@ 1! 1A", "AA").contains("exactly one chamber")
@@ -82,8 +82,8 @@ test "plans are accepted just when they list each vent on the map once, and noth
 test "a map is written as it was read" {
   level = levels.all[each(0..levels.all.size)]
   game = level.start()
-  var marks = Map.of(notes.sightings(game), vent => (vent.spot, vent.name))
-  (marks[game.geologist], marks[game.notebook]) = ('@', '!')
-  for stone in game.stones { marks[stone] = '*' }
-  expect write_map(game.hill.ground, marks) == level.map
+  var occupants = Map.of(notes.sightings(game), vent => (vent.spot, vent.name))
+  (occupants[game.geologist], occupants[game.notebook]) = ('@', '!')
+  for stone in game.stones { occupants[stone] = '*' }
+  expect write_map(game.hill.ground, occupants) == level.map
 }

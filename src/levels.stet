@@ -8,7 +8,7 @@ import ./moves { actions }
 pub data Level {
   name: Text,
   introduction: Text,
-  hint: Text,
+  second_tip: Text,
   trodden_vents: Text,
   solution: List<Action>,
   deep_mud: Size,
@@ -25,7 +25,7 @@ pub const all: List<Level> = [
     name: "First Hiccup",
     introduction: "Your notebook is behind that cliff, and you can only climb one level at a time. "
       + "Where would the mud go if you stood on vent A?",
-    hint: "Stand on A and wait until B has piled its mud 3 high. Let it dry, and walk up.",
+    second_tip: "Stand on A and wait until B has piled its mud 3 high. Let it dry, and walk up.",
     trodden_vents: "B",
     solution: actions("wddd......ddddsddddds"),
     deep_mud: 48,
@@ -45,7 +45,7 @@ pub const all: List<Level> = [
     name: "Scalding Creek",
     introduction: "The creek is far too hot to wade. A stone will shut a vent as well as your boots "
       + "do: stand on one, and press E to carry it.",
-    hint: "All three vents share a chamber. Cap one of A and C, and stand on the other.",
+    second_tip: "All three vents share a chamber. Cap one of A and C, and stand on the other.",
     trodden_vents: "B",
     solution: actions("...ddewddwesssssa.......wwddddddddd"),
     deep_mud: 50,
@@ -65,7 +65,7 @@ pub const all: List<Level> = [
     name: "Crossed Pipes",
     introduction: "Two rhythms mean two chambers, and pipes can run under water. Build what you'll "
       + "need on the far bank before you cross.",
-    hint: "Covering C makes D build a bridge. Covering both E and A makes B build a ramp.",
+    second_tip: "Covering C makes D build a bridge. Covering both E and A makes B build a ramp.",
     trodden_vents: "BD",
     solution: actions("ddewwessssss.wwa.....ddddddwwwdddwdd"),
     deep_mud: 70,
@@ -85,7 +85,7 @@ pub const all: List<Level> = [
     name: "The Spillway",
     introduction: "The gully swallows everything that the high vent coughs up. Mud always takes the "
       + "steepest way down, unless something is in the way.",
-    hint: "Dam the gully with the stone, just south of A. Then go and stand on B.",
+    second_tip: "Dam the gully with the stone, just south of A. Then go and stand on B.",
     trodden_vents: "A",
     solution: actions("dsewwwwddddddsaedwaassssaas.wwwwwddddddddd"),
     deep_mud: 60,
@@ -104,7 +104,7 @@ pub const all: List<Level> = [
   Level {
     name: "Stepping Stones",
     introduction: "You'll need every stone on this hill, and you can't reach any of them yet.",
-    hint: "The mud tries C, A, D and then B. Cap each vent once it has led you to a stone, "
+    second_tip: "The mud tries C, A, D and then B. Cap each vent once it has led you to a stone, "
       + "and stand on C again.",
     trodden_vents: "ABD",
     solution: actions(".wddddd.awwwaawaaeddsseddssd....sasddsewaaewwd.........dwwwdddddd"),
@@ -125,7 +125,7 @@ pub const all: List<Level> = [
     name: "The Leak",
     introduction: "This hill is running out of mud, and B is throwing it in the lake. Learn what you "
       + "can, and then press R to do it properly.",
-    hint: "Cap D and A without delay. Stand on B to stop the waste while C builds.",
+    second_tip: "Cap D and A without delay. Stand on B to stop the waste while C builds.",
     trodden_vents: "BC",
     solution: actions("ddedddsewwdewwwwd.esaaaa..ddddddssddd"),
     deep_mud: 56,
@@ -148,7 +148,7 @@ pub const all: List<Level> = [
     name: "The Hiccuping Hill",
     introduction: "Three chambers, two cliffs and a crater lake. Don't leave a stone behind once its "
       + "work is done.",
-    hint: "Cover C and A for the first ramp, G and D for the second, and F and H for the "
+    second_tip: "Cover C and A for the first ramp, G and D for the second, and F and H for the "
       + "bridge.",
     trodden_vents: "BEJ",
     solution: actions("..dsewwwedsssss......wwwwwaedddddesssesssa.wwddewwwddsdwdds.saasssdd"),

@@ -39,8 +39,8 @@ test "a vent doesn't hide a height of two digits" {
 }
 
 test "nor does a mark, whether the height has one digit or two" {
-  (mark, sign) = each((Mark.whole, '×'), (:partial, '?'))
-  (mud, expected) = each((Size(0), " ·A9/   {sign}"), (1, " ·A{sign}/  10"))
+  (mark, symbol) = each((Mark.whole, '×'), (:partial, '?'))
+  (mud, expected) = each((Size(0), " ·A9/   {symbol}"), (1, " ·A{symbol}/  10"))
   var frame = Frame.new((4, 2))
   (spot, tile) = (Spot { column: 0, row: 0 }, Tile { rock: 9, mud })
   draw_height(edit frame, spot, tile, true)
@@ -127,10 +127,10 @@ fn Picture.check_tile(self, spot: Spot, game: Game, is_reachable: Bool) {
   }
 
   // She hides the notebook or a stone that she's standing on.
-  marker = @cell(spot, 1).symbol
-  expect (marker == '@') == (spot == game.geologist)
-  expect (marker == '≡') == (spot == game.notebook and spot != game.geologist)
-  expect (marker == '●') == (game.stones.has(spot) and spot != game.geologist)
+  occupant = @cell(spot, 1).symbol
+  expect (occupant == '@') == (spot == game.geologist)
+  expect (occupant == '≡') == (spot == game.notebook and spot != game.geologist)
+  expect (occupant == '●') == (game.stones.has(spot) and spot != game.geologist)
 }
 
 test "the map matches the game, on every turn of every solution" {
@@ -156,7 +156,7 @@ test "the map matches the game, on every turn of every solution" {
 }
 
 test "a mark shows on any tile, and takes the place of nothing but its texture" {
-  (mark, sign) = each((Mark.whole, '×'), (:partial, '?'))
+  (mark, symbol) = each((Mark.whole, '×'), (:partial, '?'))
   number = each(0..solutions.size)
   var game = levels.all[number].start()
   for action in actions(solutions[number]) {
@@ -165,7 +165,7 @@ test "a mark shows on any tile, and takes the place of nothing but its texture" 
     for down, row in marked.rows {
       for across, cell in row {
         if across % 4 == 3 and down % 2 == 1 {
-          expect cell.symbol == sign and plain.rows[down][across].symbol is ' ' | '≈' | '▂' | '╯'
+          expect cell.symbol == symbol and plain.rows[down][across].symbol is ' ' | '≈' | '▂' | '╯'
         } else {
           expect cell == plain.rows[down][across]
         }

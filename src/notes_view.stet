@@ -16,7 +16,7 @@ table symbol(sign: Sign) -> Str {
   :knocking => "!"
 }
 
-pub fn mark(sign: Sign) -> Run {
+pub fn chart_symbol(sign: Sign) -> Run {
   Run { text: symbol(sign), style: ink(palette.of_sign(sign)) }
 }
 
@@ -39,7 +39,7 @@ fn field_notes(rhythms: Rhythms, links: Links) {
 
   for name, signs in rhythms.by_vent {
     margin = " ".repeat(notes.charted_turns - signs.size)
-    ui.styled_text([Run { text: "{name} {margin}" }] + signs.map(mark), wraps: false)
+    ui.styled_text([Run { text: "{name} {margin}" }] + signs.map(chart_symbol), wraps: false)
   }
 
   ui.label("")

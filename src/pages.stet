@@ -4,7 +4,7 @@ import extra/tui { Run, Style }
 import ./app { App, HillId, wild_line }
 import ./forecast { Mark }
 import ./map_view
-import ./notes_view { mark }
+import ./notes_view { chart_symbol }
 import ./palette { badge, chalk, ember, gold, ink, pencil, sky }
 
 const plumes = [
@@ -119,12 +119,12 @@ pub fn guide() {
     ])
 
     legend([
-      (mark(:quiet), "the vent is quiet"),
-      (mark(:bubbling), "bubbling, and about to erupt"),
-      (mark(:erupting), "erupting"),
-      (mark(:covered), "covered, by you or a stone"),
-      (mark(:rattling), "covered, but still bubbling"),
-      (mark(:knocking), "knocking: a connected vent erupted"),
+      (chart_symbol(:quiet), "the vent is quiet"),
+      (chart_symbol(:bubbling), "bubbling, and about to erupt"),
+      (chart_symbol(:erupting), "erupting"),
+      (chart_symbol(:covered), "covered, by you or a stone"),
+      (chart_symbol(:rattling), "covered, but still bubbling"),
+      (chart_symbol(:knocking), "knocking: a connected vent erupted"),
       (forecast_mark(:whole), "marks all of a bubbling vent's mud"),
       (forecast_mark(:partial), "marks just its first unit, until"),
       (Run { text: "" }, "you've seen it erupt or knock"),

@@ -181,7 +181,7 @@ test "after a turn, T begins again at the first tip" with scenarios {
   })
 }
 
-test "without color, the last tip marks her next move for as long as she follows it"
+test "without color, the last tip brackets her next move for as long as she follows it"
     with scenarios {
   with_window("NO_COLOR=1", (edit window) => {
     expect remark(window.press("1ttt")) == "Tip 3 of 3: [↑]→→→......→→→→↓→→→→→↓"
@@ -340,7 +340,7 @@ fn first_moves(number: wild.Number, count: Size) -> Text {
   keys_for(wild.level(number).solution[..count])
 }
 
-test "a tile that would get both signs gets ?" with scenarios {
+test "a tile that would get both marks gets ?" with scenarios {
   with_window((edit window) => {
     screen = window.press("8570\r" + first_moves(570, 11))
     expect screen.text().contains("A is bubbling. C is bubbling.")

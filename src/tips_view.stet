@@ -14,7 +14,7 @@ const moves_per_row = 60
 pub fn show(tip: Tip, level: Level, attempt: Attempt) {
   match tip {
     :vents => ui.text(tip.heading() + tips.of_vents(level), style: ink(sky))
-    :covers => ui.text(tip.heading() + level.hint, style: ink(sky))
+    :covers => ui.text(tip.heading() + level.second_tip, style: ink(sky))
     :solution => show_moves(tip.heading(), level.solution, attempt)
   }
 }

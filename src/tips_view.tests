@@ -17,7 +17,7 @@ test "the last tip has a character for each turn, and at most 60 to a row" {
     == ["Tip 3 of 3: ..→↓E[↑]↑↑E→↓↓↓↓↓......↑↑↑↑↑←E→→→→→E↓↓↓E↓↓↓←.↑↑→→E↑↑↑→→↓→↑→→↓.", "↓←←↓↓↓→→"]
 }
 
-test "the mark follows her through every turn of every solution" {
+test "the third tip's brackets follow her through every turn of every solution" {
   number = each(0..solutions.size)
   symbols = levels.all[number].solution.map(action => "{symbol(action)}")
   var player = Player.new()
@@ -30,12 +30,12 @@ test "the mark follows her through every turn of every solution" {
   }
 }
 
-test "nothing is marked once she has strayed, even if her later turns match" {
+test "no move is in brackets once she has strayed, even if her later turns match" {
   expect remarks_after("1ttt" + each("d", ".ddd", "wdddd", ".".repeat(22)))
     == ["Tip 3 of 3: ↑→→→......→→→→↓→→→→→↓"]
 }
 
-test "the mark counts the turns that she took before asking, and an undone restart" {
+test "the brackets count the turns that she took before asking, and an undone restart" {
   expect remarks_after(each("1wdttt", "1wdtttru", "1twdttt??"))
     == ["Tip 3 of 3: ↑→[→]→......→→→→↓→→→→→↓"]
 }

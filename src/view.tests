@@ -258,7 +258,7 @@ fn panel(screen: Str) -> List<Text> {
   lines.filter(line => not line.is_empty())
 }
 
-test "the chart has a mark for each sign, with the newest under the word now" {
+test "the chart has a symbol for each sign, with the newest under the word now" {
   expect panel(screen_after(".wddd..")) == [
     "Rhythms            now",
     "A             ····oø!_",

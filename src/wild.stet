@@ -70,7 +70,7 @@ fn solved(puzzle: Draft, name: Str) -> Level? {
   Level {
     name,
     introduction,
-    hint: hint_for(solution.stages, puzzle),
+    second_tip: second_tip_for(solution.stages, puzzle),
     trodden_vents: tips.trodden_vents(footings),
     solution: solution.actions,
     deep_mud: puzzle.deep_mud,
@@ -79,7 +79,7 @@ fn solved(puzzle: Draft, name: Str) -> Level? {
   }
 }
 
-fn hint_for(stages: [Stage], puzzle: Draft) -> Text {
+fn second_tip_for(stages: [Stage], puzzle: Draft) -> Text {
   names = puzzle.vent_names
   var sentences = List<Text>()
   for stage in stages {

@@ -50,12 +50,12 @@ fn check_par(hill: Level) {
 }
 
 // She does what the second tip says, in its order, and each builder that it names then erupts.
-fn check_hint(hill: Level) {
+fn check_second_tip(hill: Level) {
   start = hill.start()
   spots = Map.of(notes.sightings(start), vent => ("{vent.name}", vent.spot))
   turns = replay(start, hill.solution)
   var now = 0, covered = List<Spot>(), builders = List<Text>(), previous = ""
-  for word in hill.hint.replace(",", "").words() {
+  for word in hill.second_tip.replace(",", "").words() {
     if spots.get(word) is some(vent) {
       if previous == "that" {
         expect turns.any(game => game.hill.chambers.any(chamber => {
@@ -80,9 +80,10 @@ fn check_hint(hill: Level) {
     previous = word
   }
 
-  expect hill.hint.size <= 2 * 78  // With its heading, it then fits in the three rows that it has.
+  // With its heading, it then fits in the three rows that it has.
+  expect hill.second_tip.size <= 2 * 78
   expect builders.sorted().join("") == hill.trodden_vents
-  expect hill.hint.count("cap ") * 2 == hill.solution.count(action => action is :stone)
+  expect hill.second_tip.count("cap ") * 2 == hill.solution.count(action => action is :stone)
 }
 
 // The mud that her boots touch is from the vents of the first tip, and each has built what the
@@ -107,7 +108,8 @@ fn check_structures(hill: Level) {
   }
 
   expect (hill.name, trodden) == (hill.name, Set.of(hill.trodden_vents.char_list()))
-  expect (hill.name, built.count(words => hill.hint.contains(words))) == (hill.name, trodden.size)
+  expect (hill.name, built.count(words => hill.second_tip.contains(words)))
+    == (hill.name, trodden.size)
 }
 
 test "every wild hill has what it should, is won in par as its tips say, and isn't won by waiting" {
@@ -118,7 +120,7 @@ test "every wild hill has what it should, is won in par as its tips say, and isn
     expect hill.name == "Wild hill {number}" and hill.introduction == introduction
     check_contents(hill.start())
     check_par(hill)
-    check_hint(hill)
+    check_second_tip(hill)
     check_structures(hill)
     patience.check_waiting(hill)
     expect patience.check_timing_fails(hill.start()) > 1
