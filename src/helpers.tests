@@ -54,5 +54,13 @@ pub fn keys_for(solution: [Action]) -> Text {
   keys.join("")
 }
 
+// Turns generated bytes into keys. One that `choices` lists twice comes up twice as often.
+pub fn drawn_keys(drawn: [u8], choices: Str) -> Text {
+  drawn.map(byte => "{Char(choices[byte % choices.size])}").join("")
+}
+
+// Keys for wandering about on a hill, mostly toward the notebook, and looking at the guide.
+pub const wandering_keys = "wasddd..eeurt?\r"
+
 // The keys that win each of the seven hills in par.
 pub const solutions: List<Text> = levels.all.map(level => keys_for(level.solution))

@@ -1,6 +1,5 @@
 import ./attempt { Attempt }
 import ./game { Action }
-import ./helpers { solutions }
 import ./model
 import ./patience
 
@@ -8,7 +7,7 @@ test "every hill can be won in par" {
   number = each(0..all.size)
   var game = all[number].start()
   expect game.hill.ground.at(game.geologist).is_firm()
-  for action in actions(solutions[number]) { game.play(action) }
+  for action in all[number].solution { game.play(action) }
   expect game.is_won() and game.turn == all[number].par()
   expect game.turn == [21, 35, 36, 42, 65, 37, 68][number]
 }
@@ -23,25 +22,22 @@ test "no timing of her steps opens a way, if she leaves the mud alone" {
 }
 
 test "every hill agrees with the model, on its solution" {
-  number = each(0..all.size)
-  model.check_against_model(all[number].start(), actions(solutions[number]))
+  level = all[each(0..all.size)]
+  model.check_against_model(level.start(), level.solution)
 }
 
 test "and after straying from it" (choice: u8, followed: u8, strayed: List<Action>) {
-  number = choice % all.size
-  model.check_against_model(
-    all[number].start(),
-    actions(solutions[number]).first_items(followed) + strayed,
-  )
+  level = all[choice % all.size]
+  model.check_against_model(level.start(), level.solution.first_items(followed) + strayed)
 }
 
 test "on every hill, her notes only link vents that are in one plan" (
   followed: u8,
   strayed: List<Action>,
 ) {
-  for number, level in all {
+  for level in all {
     var attempt = Attempt.new(level.start())
-    for action in actions(solutions[number]).first_items(followed) + strayed {
+    for action in level.solution.first_items(followed) + strayed {
       attempt.play(action) catch _ {}
     }
 

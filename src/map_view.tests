@@ -1,9 +1,8 @@
 import ./chamber { Plumbing, Vent }
-import ./helpers { solutions, strip_game, yard_after }
+import ./helpers { strip_game, yard_after }
 import ./hill { Hill }
 import ./layout { Layout }
 import ./levels
-import ./moves { actions }
 
 // The part of the yard in which things happen.
 fn corner(game: Game) -> Text {
@@ -134,9 +133,9 @@ fn Picture.check_tile(self, spot: Spot, game: Game, is_reachable: Bool) {
 }
 
 test "the map matches the game, on every turn of every solution" {
-  number = each(0..solutions.size)
-  var game = levels.all[number].start()
-  for action in actions(solutions[number]) {
+  level = levels.all[each(0..levels.all.size)]
+  var game = level.start()
+  for action in level.solution {
     game.play(action)
     picture = Picture.of(game)
     reachable = game.reachable()
@@ -157,9 +156,9 @@ test "the map matches the game, on every turn of every solution" {
 
 test "a mark shows on any tile, and takes the place of nothing but its texture" {
   (mark, symbol) = each((Mark.whole, '×'), (:partial, '?'))
-  number = each(0..solutions.size)
-  var game = levels.all[number].start()
-  for action in actions(solutions[number]) {
+  level = levels.all[each(0..levels.all.size)]
+  var game = level.start()
+  for action in level.solution {
     game.play(action)
     (plain, marked) = (Picture.of(game), Picture.of(game, Map.of(grid.spots, spot => (spot, mark))))
     for down, row in marked.rows {

@@ -4,7 +4,7 @@ import extra/tui { Frame }
 import ./app { HillId }
 import ./game { Action, Game }
 import ./grid
-import ./helpers { keys_for }
+import ./helpers { drawn_keys, keys_for }
 import ./moves
 import ./player { Player, tiles_with }
 import ./solver
@@ -19,9 +19,8 @@ fn Outing.check_each_screen<E>(self, check_screen: fn(Frame, Game) fails E) {
     :wild(number) => "8{number}\rttt"
   })
 
-  keys = "wasd....eeuurt".char_list()
-  along = keys_for(player.app.level().solution.first_items(@followed)).char_list()
-  for key in along + @strayed.map(choice => keys[choice % keys.size]) {
+  along = keys_for(player.app.level().solution.first_items(@followed))
+  for key in (along + drawn_keys(@strayed, "wasd....eeuurt")).chars {
     screen = player.press("{key}")
     check_screen(screen, player.app.attempt().game)
   }

@@ -3,7 +3,7 @@
 // wins, the screens have to be the same in every cell and color.
 import ./game { Game }
 import ./ground { Flow, Ground }
-import ./helpers { solutions }
+import ./helpers { drawn_keys, solutions, wandering_keys }
 import ./layout { ChamberPlan }
 import ./levels
 import ./player { Player }
@@ -107,8 +107,7 @@ test "nor does any screen after she strays" (
   followed: u8,
   strayed: List<u8>,
 ) {
-  keys = "wasddd..eeurt?\r".char_list()
-  typed = strayed.map(key => "{keys[key % keys.size]}").join("")
+  typed = drawn_keys(strayed, wandering_keys)
   others = twins(levels.all[number].chambers)
   start = "{number + 1}{solutions[number].first_bytes(followed % solutions[number].size)}"
   expect compare_screens(number, others[choice % others.size], start + typed) >= 1

@@ -1,4 +1,3 @@
-import ./helpers { keys_for, solutions }
 import ./levels
 import ./moves { actions }
 import ./notes
@@ -42,14 +41,15 @@ test "on the third hill, it finds that the far ramp has to be built from the nea
 }
 
 test "moves win only if none is refused, and the last reaches the notebook" {
-  (game, keys) = (levels.all[0].start(), solutions[0])
-  expect wins(game, actions(keys))
-  expect not wins(game, actions(each("", keys[..keys.size - 1], "a{keys}", "{keys}.")))
+  (game, solution) = (levels.all[0].start(), levels.all[0].solution)
+  expect wins(game, solution)
+  expect not wins(game, []) and not wins(game, solution[..solution.size - 1])
+  expect not wins(game, actions("a") + solution) and not wins(game, solution + actions("."))
 }
 
 test "waits that aren't needed are left out" {
   game = levels.all[0].start()
   padded = actions(".....wddd.......dddd...sddddds")
   expect wins(game, padded)
-  expect keys_for(without_idle_waits(game, padded)) == solutions[0]
+  expect without_idle_waits(game, padded) == levels.all[0].solution
 }

@@ -1,10 +1,9 @@
 import extra/tui { Key }
 import ./forecast { Mark }
-import ./helpers { keys_for, solutions }
+import ./helpers { drawn_keys, keys_for, solutions, wandering_keys }
 import ./levels
 import ./map_view
 import ./player { Player }
-import ./map_view
 import ./wild
 
 // Returns the text on the screen after these keys are typed.
@@ -192,10 +191,9 @@ test "any other key takes the question away, and does nothing else" {
 test "whatever she types and however she resizes, Q quits and asks just when it should" (
   choices: List<u8>,
 ) {
-  keys = "qqqqyYwa.ur?128\r\t<>".char_list()  // < shrinks the window, and > enlarges it.
+  keys = drawn_keys(choices, "qqqqyYwa.ur?128\r\t<>")  // < shrinks the window, and > enlarges it.
   var player = Player.new(), is_small = false, has_moved = false, is_asked = false
-  for choice in choices {
-    key = keys[choice % keys.size]
+  for key in keys.chars {
     before = player.app
     var should_quit = false
     if key is '<' | '>' {
@@ -416,8 +414,7 @@ test "everything fits on 80 by 24, on every turn of every solution" {
 }
 
 test "no keys can break the screen" (number: app.LevelIndex, choices: List<u8>) {
-  keys = "wasddd..eeurt?\r".char_list()
-  typed = choices.map(choice => "{keys[choice % keys.size]}").join("")
+  typed = drawn_keys(choices, wandering_keys)
   expect not screen_from_menu("{number + 1}{typed}").contains("…")
 }
 
@@ -506,10 +503,9 @@ type Visits = List<(Visited, List<u8>)> where it.size <= 6
 
 test "each hill ends up as it would if she had played no other" (visits: Visits, watched: Visited) {
   set_time_limit(120s)
-  keys = "wasd....eurt".char_list()
   var roaming = Player.new(), loyal = Player.new()
   for (hill, choices) in visits {
-    typed = choices.map(choice => "{keys[choice % keys.size]}").join("")
+    typed = drawn_keys(choices, "wasd....eurt")
     _ = roaming.press("{keys_to_open(hill)}{typed}q")
     if hill == watched { _ = loyal.press("{keys_to_open(hill)}{typed}q") }
   }
