@@ -1,5 +1,5 @@
 import ./attempt { Attempt }
-import ./helpers { strip_game }
+import ./helpers { Place, place_of, strip_game }
 import ./levels
 import ./moves { actions }
 
@@ -16,15 +16,14 @@ fn attempt_after(start: Game, keys: Str) -> Attempt {
   attempt
 }
 
-// Each is a column and a row, counted from 1.
-fn marks_after(start: Game, keys: Str) -> List<(Int, Int)> {
-  attempt_after(start, keys).marks().map((spot, _) => (spot.column + 1, spot.row + 1)).sorted()
+fn marks_after(start: Game, keys: Str) -> List<Place> {
+  attempt_after(start, keys).marks().map((spot, _) => place_of(spot)).sorted()
 }
 
-fn first_hill_after(keys: Str) -> List<(Int, Int)> { marks_after(levels.all[0].start(), keys) }
+fn first_hill_after(keys: Str) -> List<Place> { marks_after(levels.all[0].start(), keys) }
 
 // Where the four units of B's first eruption land.
-const first_pile: List<(Int, Int)> = [(7, 5), (8, 4), (8, 5), (8, 6)]
+const first_pile: List<Place> = [(7, 5), (8, 4), (8, 5), (8, 6)]
 
 test "until she knows how much a vent gives, only its first unit is marked" {
   expect first_hill_after("wddd") == [(8, 5)]

@@ -1,8 +1,13 @@
 import ./game { Action, Game }
-import ./grid
+import ./grid { Spot }
 import ./layout { ChamberPlan, Layout }
 import ./levels
 import ./moves { actions }
+
+// A tile's column and row as a player would count them, with (1, 1) at the top left.
+pub type Place = (Int, Int)
+
+pub fn place_of(spot: Spot) -> Place { (spot.column + 1, spot.row + 1) }
 
 // Everything is close to the start, so that a few random moves meet it all.
 const yard = """

@@ -2,12 +2,10 @@
 // position, and after that calls none of the game's code.
 import ./forecast { Forecast, Mark }
 import ./game { Action, Game }
-import ./grid { Spot }
-import ./helpers { yard_game }
+import ./helpers { Place, place_of, yard_game }
 
-type Place = (Int, Int)
-
-fn place_of(spot: Spot) -> Place { (spot.column, spot.row) }
+// The game keeps its tiles in reading order, 13 to a row.
+fn place_of_tile(index: Size) -> Place { (index % 13 + 1, index / 13 + 1) }
 
 // `vents` runs from the least resistant to the most.
 data ModelChamber {
@@ -34,7 +32,7 @@ data Model {
 
 fn Model.of(game: Game) -> Model {
   var heights = Map<Place, Int>()
-  for i, tile in game.hill.ground.tiles { heights[(i % 13, i / 13)] = tile.rock + tile.mud }
+  for i, tile in game.hill.ground.tiles { heights[place_of_tile(i)] = tile.rock + tile.mud }
   chambers = game.hill.chambers.map(chamber => ModelChamber {
     vents: chamber.plumbing.vents
       .sorted_by(vent => vent.resistance)
@@ -162,7 +160,7 @@ pub fn check_against_model(take start: Game, actions: [Action]) {
     expect Map.of_pairs(forecast.marks(game).map((spot, mark) => (place_of(spot), mark)))
       == model.marks()
     for i, tile in game.hill.ground.tiles {
-      expect (tile.wet_turns > 0) == model.is_wet((i % 13, i / 13))
+      expect (tile.wet_turns > 0) == model.is_wet(place_of_tile(i))
     }
 
     for i, chamber in game.hill.chambers {

@@ -2,6 +2,7 @@ import extra/term_ui as ui
 import extra/tui { Frame }
 import ./app { App }
 import ./grid
+import ./helpers { Place, place_of }
 import ./levels { Level }
 import ./view
 
@@ -17,17 +18,13 @@ pub fn Player.press(edit self, keys: Str) -> Frame {
   @session.render((edit provider) => with ui.View = edit provider { view.show(edit @app) })
 }
 
-// A tile's column and row, counted from 1.
-pub type Place = (Int, Int)
-
 // The eight cells of a tile, upper row first.
 pub fn tile_at(screen: Frame, place: Place) -> List<Char> { tile_in(symbols(screen), place) }
 
 // The tiles that show this symbol, in reading order.
 pub fn tiles_with(screen: Frame, symbol: Char) -> List<Place> {
   rows = symbols(screen)
-  places = grid.spots.map(spot => (spot.column + 1, spot.row + 1))
-  places.filter(place => tile_in(rows, place).has(symbol))
+  grid.spots.map(place_of).filter(place => tile_in(rows, place).has(symbol))
 }
 
 fn symbols(screen: Frame) -> List<List<Char>> {

@@ -4,7 +4,7 @@ import extra/tui { Frame }
 import ./app { HillId }
 import ./game { Action, Game }
 import ./grid
-import ./helpers { drawn_keys, keys_for }
+import ./helpers { drawn_keys, keys_for, place_of }
 import ./moves
 import ./player { Player, tiles_with }
 import ./solver
@@ -32,7 +32,7 @@ fn check_unmarked_tiles(screen: Frame, game: Game) {
   next.play(:wait)
   if next.hill.chambers.count(chamber => chamber.eruption is not none) != 1 { return }
   marked = tiles_with(screen, '×')
-  for flow in next.hill.flows { expect marked.has((flow.end.column + 1, flow.end.row + 1)) }
+  for flow in next.hill.flows { expect marked.has(place_of(flow.end)) }
 }
 
 test "with no ? on the map, a vent that erupts alone puts no mud on an unmarked tile" (
@@ -92,6 +92,6 @@ test "the tiles that show ≈ are just the wet ones" (outing: Outing) {
   set_time_limit(120s)
   outing.check_each_screen((screen, game) => {
     wet = grid.spots.filter(spot => game.hill.ground.at(spot).wet_turns > 0)
-    expect tiles_with(screen, '≈') == wet.map(spot => (spot.column + 1, spot.row + 1))
+    expect tiles_with(screen, '≈') == wet.map(place_of)
   })
 }

@@ -3,9 +3,9 @@ import tasks
 import extra/tui { Frame, Pane }
 import server/scenarios { HostProcess, start_command }
 import ./grid { Spot }
-import ./helpers { keys_for, solutions }
+import ./helpers { Place, keys_for, solutions }
 import ./main
-import ./player { Place, tile_at, tiles_with }
+import ./player { tile_at, tiles_with }
 import ./wild
 
 const up = "\x1b[A"
