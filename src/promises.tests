@@ -1,18 +1,17 @@
 // What the screen leads her to expect has to come true. These tests read a promise off the screen,
 // and then play on to see that it's kept.
-import extra/tui { Frame }
 import ./app { HillId }
 import ./game { Action, Game }
 import ./grid
 import ./helpers { drawn_keys, keys_for, place_of }
-import ./moves
-import ./player { Player, tiles_with }
+import ./player { Player }
+import ./screens { moves_left, remark_rows, tiles_with }
 import ./solver
 
 // She opens a hill and its third tip, follows that for a while, and then presses other keys.
 data Outing { hill: HillId, followed: u8, strayed: List<u8> }
 
-fn Outing.check_each_screen<E>(self, check_screen: fn(Frame, Game) fails E) {
+fn Outing.check_each_screen<E>(self, check_screen: fn(Str, Game) fails E) {
   var player = Player.new()
   _ = player.press(match @hill {
     :named(index) => "{index + 1}ttt"
@@ -21,12 +20,12 @@ fn Outing.check_each_screen<E>(self, check_screen: fn(Frame, Game) fails E) {
 
   along = keys_for(player.app.level().solution.first_items(@followed))
   for key in (along + drawn_keys(@strayed, "wasd....eeuurt")).chars {
-    screen = player.press("{key}")
+    screen = player.press("{key}").text()
     check_screen(screen, player.app.attempt().game)
   }
 }
 
-fn check_unmarked_tiles(screen: Frame, game: Game) {
+fn check_unmarked_tiles(screen: Str, game: Game) {
   if game.is_won() or not tiles_with(screen, '?').is_empty() { return }
   var next = copy game
   next.play(:wait)
@@ -42,22 +41,14 @@ test "with no ? on the map, a vent that erupts alone puts no mud on an unmarked 
   outing.check_each_screen(check_unmarked_tiles)
 }
 
-// The third tip's moves from the one in brackets on, if there is one.
-fn moves_left(remark: Str) -> List<Action>? {
-  keys = Map.of_pairs([('↑', "w"), ('→', "d"), ('↓', "s"), ('←', "a"), ('.', "."), ('E', "e")])
-  symbols = try remark.cut('[').1
-  moves.actions(symbols.char_list().filter_map(symbol => keys.get(symbol)).join(""))
-}
-
-fn check_tip(screen: Frame, game: Game) {
-  remark = screen.text().lines()[20..23].join("\n")
+fn check_tip(screen: Str, game: Game) {
   trouble = if game.hill.is_spent() { "The hill has run out of mud." } else { "You're hemmed in." }
-  (tip, advice) = remark.cut_text(trouble)
+  (tip, advice) = remark_rows(screen).join("\n").cut_text(trouble)
   if moves_left(tip) is some(left) and (game.hill.is_spent() or game.is_hemmed_in()) {
     expect advice?.trim_end() == " Keep following the tip."
     expect solver.wins(game, left)
   } else {
-    expect not screen.text().contains("Keep following")
+    expect not screen.contains("Keep following")
   }
 }
 

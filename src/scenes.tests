@@ -2,13 +2,17 @@
 import tasks
 import extra/tui { Frame, Pane }
 import server/scenarios { HostProcess, start_command }
-import ./grid { Spot }
+import ./game { Action }
 import ./helpers { Place, keys_for, solutions }
 import ./main
-import ./player { tile_at, tiles_with }
+import ./screens {
+  bold_heights, last_line, menu_entry, moves_left, remark, remark_rows, single_spaced, status,
+  tile_at, tiles_with,
+}
 import ./wild
 
 const up = "\x1b[A"
+const down = "\x1b[B"
 const right = "\x1b[C"
 const left = "\x1b[D"
 const question = "Quit? Nothing is saved. Y quits, and any other key stays."
@@ -28,21 +32,23 @@ fn Window.open(variables: Str = "") -> Window {
   window
 }
 
+fn Window.frame(self) -> Frame { @pane.frame(0) }
+
 // Gives the program time to answer, and returns what's then on the screen.
-fn Window.look(edit self) -> Frame {
+fn Window.look(edit self) -> Text {
   _ = tasks.sleep(200ms)
   output = @program.terminal_output()
   _ = @pane.push(output.bytes[@bytes_shown..])
   @bytes_shown = output.size
-  @pane.frame(0)
+  @frame().text()
 }
 
-fn Window.press(edit self, keys: Str) -> Frame {
+fn Window.press(edit self, keys: Str) -> Text {
   @program.type_text(keys)
   @look()
 }
 
-fn Window.resize(edit self, columns: tui.Dimension, rows: tui.Dimension) -> Frame {
+fn Window.resize(edit self, columns: tui.Dimension, rows: tui.Dimension) -> Text {
   @pane.resize(columns, rows)
   @program.resize(columns, rows)
   @look()
@@ -57,24 +63,8 @@ fn with_window(variables: Str = "", scene: fn(edit Window)) {
 }
 
 // Whether the screen shows this page, with these words on its last line.
-fn shows(screen: Frame, page: Str, last_line: Str) -> Bool {
-  screen.text().contains(page) and screen.text().lines()[23].trim() == last_line
-}
-
-// The tiles whose heights are bold. The map begins one row down and one column in.
-fn bold_heights(screen: Frame) -> Set<Spot> {
-  var spots = Set<Spot>()
-  for row in 0..grid.rows {
-    cells = screen.runs()[1 + 2 * row]
-      .flat_map(run => { run.text.char_list().map(symbol => (symbol, run.style.bold)) })
-
-    for column in 0..grid.columns {
-      (symbol, is_bold) = cells[4 + 4 * column]
-      if symbol.is_digit() and is_bold { spots.add(Spot { column, row }) }
-    }
-  }
-
-  spots
+fn shows(screen: Str, page: Str, bottom: Str) -> Bool {
+  screen.contains(page) and last_line(screen) == bottom
 }
 
 const terminals = [
@@ -82,17 +72,17 @@ const terminals = [
 ]
 
 test "on every terminal, the ramp and the notebook turn bold once the mud dries" with scenarios {
-  variables = each(terminals)
-  notebook = Spot { column: 12, row: 4 }
-  ramp = [(7, 2), (6, 3), (7, 3), (7, 4)].map(((column, row)) => Spot { column, row })
-  cut_off = Set.of(ramp + [notebook])
-  with_window(variables, (edit window) => {
-    at_first = bold_heights(window.press("1"))
+  notebook = (13, 5)
+  cut_off = Set.of([(8, 3), (7, 4), (8, 4), (8, 5), notebook])
+  with_window(each(terminals), (edit window) => {
+    _ = window.press("1")
+    at_first = bold_heights(window.frame())
     expect at_first.size == 48 and not at_first.has(notebook)
 
-    wet = window.press(up + right.repeat(3) + " ".repeat(8))
-    expect wet.text().contains("Turn 12") and not bold_heights(wet).has_any(cut_off)
-    expect bold_heights(window.press(" ")).has_all(cut_off)
+    expect window.press(up + right.repeat(3) + " ".repeat(8)).contains("Turn 12")
+    expect not bold_heights(window.frame()).has_any(cut_off)
+    _ = window.press(" ")
+    expect bold_heights(window.frame()).has_all(cut_off)
   })
 }
 
@@ -135,24 +125,19 @@ test "the key that she stays with does nothing else" with scenarios {
   key = each("2", "\x1b", "\x0c", "\x1a", "\x1b[E")
   with_window((edit window) => {
     expect shows(window.press("1{up}qq{key}"), "@ 1. First Hiccup", menu_keys)
-    expect window.press("\r").text().contains(each("1. First Hiccup", "Turn 1 "))
+    expect window.press("\r").contains(each("1. First Hiccup", "Turn 1 "))
   })
 }
 
 test "resizing neither answers the question nor hides it" with scenarios {
   with_window((edit window) => {
-    hill = window.press("1{up}").text().lines()
-    expect hill[0].contains("First Hiccup") and hill[0].contains("Turn 1 ")
+    hill = window.press("1{up}")
+    expect status(hill).contains("First Hiccup") and status(hill).contains("Turn 1 ")
     _ = window.resize(40, 10)
-    expect window.press("q").text().words().list().join(" ") == question
-    expect shows(window.resize(80, 24), hill[0], question)
-    expect shows(window.press(" "), hill[0], hill[23].trim())
+    expect single_spaced(window.press("q")) == question
+    expect shows(window.resize(80, 24), status(hill), question)
+    expect shows(window.press(" "), status(hill), last_line(hill))
   })
-}
-
-// The words in the three rows above the line of keys.
-fn remark(screen: Frame) -> Text {
-  screen.text().lines()[20..23].join(" ").words().list().join(" ")
 }
 
 test "each T shows the next tip, and a fourth takes them away" with scenarios {
@@ -163,7 +148,7 @@ test "each T shows the next tip, and a fourth takes them away" with scenarios {
       == "Tip 2 of 3: Covering C makes D build a bridge. Covering both E and A makes B build a ramp."
     expect remark(window.press("t")) == "Tip 3 of 3: [→]→E↑↑E↓↓↓↓↓↓.↑↑←.....→→→→→→↑↑↑→→→↑→→"
     untipped = window.press("t")
-    expect remark(untipped) == introduction and untipped.text().contains("Turn 0 ")
+    expect remark(untipped) == introduction and untipped.contains("Turn 0 ")
   })
 }
 
@@ -195,8 +180,8 @@ test "without color, the last tip brackets her next move for as long as she foll
 const backspace = "\x7f"
 
 // Whether the screen has this wild hill, at this turn.
-fn is_on(screen: Frame, number: Int, turn: Int) -> Bool {
-  title = screen.text().lines()[0]
+fn is_on(screen: Str, number: Int, turn: Int) -> Bool {
+  title = status(screen)
   title.starts_with(" Wild hill {number}  ") and title.contains("Turn {turn} ")
 }
 
@@ -217,12 +202,22 @@ test "zero is refused, and asking for it is no turn" with scenarios {
   })
 }
 
+// The key that a player would press for each of the third tip's symbols.
+table key_shown_for(action: Action) -> Str {
+  :walk(:north) => up
+  :walk(:east)  => right
+  :walk(:south) => down
+  :walk(:west)  => left
+  :wait         => "."
+  :stone        => "E"
+}
+
 // Reads the last tip off the screen, plays it, and returns its length.
 fn Window.follow_tip(edit self) -> Size {
-  keys =
-    Map.of_pairs([('↑', up), ('→', right), ('↓', "\x1b[B"), ('←', left), ('.', "."), ('E', "E")])
-  moves = remark(@press("ttt")).char_list().filter_map(symbol => keys.get(symbol))
-  screen = @press(moves.join("")).text()
+  tip = remark(@press("ttt"))
+  expect tip.starts_with("Tip 3 of 3: [")
+  moves = moves_left(tip) else panic("no move is in brackets")
+  screen = @press(moves.map(action => "{key_shown_for(action)}").join(""))
 
   // A refused move would have taken no turn.
   expect screen.contains("That took {moves.size} turns, right on par.")
@@ -237,7 +232,7 @@ test "the last tip wins a wild hill, and the menu then gives her score" with sce
     par = window.follow_tip()
     menu = window.press(key)
     expect shows(menu, "@ 8. Wild hills ({number})", menu_keys)
-    expect menu.text().lines()[19].contains("par {par}   won in {par}")
+    expect menu_entry(menu, 8).contains("par {par}   won in {par}")
   })
 }
 
@@ -245,30 +240,30 @@ test "each wild hill keeps its own position and undo" with scenarios {
   with_window((edit window) => {
     expect is_on(window.press("87\r     "), 7, 5)
     second = window.press("q88\r")
-    expect is_on(second, 8, 0) and second.text().contains("Nothing yet.")
+    expect is_on(second, 8, 0) and second.contains("Nothing yet.")
     expect is_on(window.press("q8007\r"), 7, 5) and is_on(window.press("u"), 7, 4)
     expect shows(window.press("qq"), "@ 8. Wild hills", question)
 
     // This program opens hill 8 first, and is looked at after just as long, for the ripples' sake.
     var other = Window.open()
     _ = other.press("")
-    expect other.press("88\r").text() == second.text()
+    expect other.press("88\r") == second
   })
 }
 
 // The marked tiles, on a screen whose marks should all be ×.
-fn marked(screen: Frame) -> List<Place> {
+fn marked(screen: Str) -> List<Place> {
   places = tiles_with(screen, '×')
-  expect screen.text().count("×") == places.size and tiles_with(screen, '?') == []
+  expect screen.count("×") == places.size and tiles_with(screen, '?') == []
   places
 }
 
 test "a sinkhole's mark follows her turns, an undo and a restart" with scenarios {
   with_window((edit window) => {
     bubbling = window.press("1" + " ".repeat(9))
-    expect bubbling.text().contains("A is bubbling.") and marked(bubbling) == [(4, 2)]
+    expect bubbling.contains("A is bubbling.") and marked(bubbling) == [(4, 2)]
     erupting = window.press(" ")
-    expect erupting.text().contains("A hiccups") and marked(erupting) == []
+    expect erupting.contains("A hiccups") and marked(erupting) == []
     expect marked(window.press("u")) == [(4, 2)]
     expect marked(window.press("r")) == []
   })
@@ -279,7 +274,7 @@ const second_pile: List<Place> = [(8, 3), (7, 4), (8, 4), (8, 5)]
 test "on every terminal, the marked tiles keep their heights, and then get wet" with scenarios {
   with_window(each(terminals), (edit window) => {
     bubbling = window.press("1" + up + right.repeat(3) + " ".repeat(5))
-    expect bubbling.text().contains("Turn 9 ") and marked(bubbling) == second_pile
+    expect bubbling.contains("Turn 9 ") and marked(bubbling) == second_pile
     expect second_pile.map(place => tile_at(bubbling, place)[3]) == ['1', '1', '2', '2']
     erupting = window.press(" ")
     expect tiles_with(erupting, '≈') == second_pile and marked(erupting) == []
@@ -289,9 +284,9 @@ test "on every terminal, the marked tiles keep their heights, and then get wet" 
 test "covering a bubbling vent moves the marks to the next" with scenarios {
   with_window((edit window) => {
     open = window.press("1" + up + right.repeat(3) + " " + left + " ".repeat(8))
-    expect open.text().contains("Turn 14 ") and marked(open) == [(4, 2)]
+    expect open.contains("Turn 14 ") and marked(open) == [(4, 2)]
     covered = window.press(right)
-    expect covered.text().contains("oø") and covered.text().contains("B is bubbling.")
+    expect covered.contains("oø") and covered.contains("B is bubbling.")
     expect marked(covered) == second_pile
   })
 }
@@ -306,7 +301,7 @@ test "water is marked too" with scenarios {
 test "the marks go around a stone, and leave out where the mud only runs" with scenarios {
   with_window((edit window) => {
     screen = window.press("4" + solutions[3][..27] + " ".repeat(4))
-    expect screen.text().contains("Turn 31 ") and tiles_with(screen, '●') == [(7, 3)]
+    expect screen.contains("Turn 31 ") and tiles_with(screen, '●') == [(7, 3)]
     expect marked(screen) == [(6, 1), (7, 1), (7, 2), (8, 2), (8, 3), (7, 6)]
   })
 }
@@ -314,7 +309,7 @@ test "the marks go around a stone, and leave out where the mud only runs" with s
 test "on a wild hill, two vents that bubble together are both marked" with scenarios {
   with_window((edit window) => {
     screen = window.press("842\r" + " ".repeat(9))
-    expect screen.text().contains("A is bubbling. E is bubbling.")
+    expect screen.contains("A is bubbling. E is bubbling.")
     expect marked(screen) == [(2, 3), (11, 5)]
   })
 }
@@ -343,15 +338,15 @@ fn first_moves(number: wild.Number, count: Size) -> Text {
 test "a tile that would get both marks gets ?" with scenarios {
   with_window((edit window) => {
     screen = window.press("8570\r" + first_moves(570, 11))
-    expect screen.text().contains("A is bubbling. C is bubbling.")
+    expect screen.contains("A is bubbling. C is bubbling.")
     expect tiles_with(screen, '×') == [(1, 1), (1, 2)] and tiles_with(screen, '?') == [(3, 3)]
   })
 }
 
 // The row under a third tip that fits in one.
-fn under_tip(screen: Frame) -> Text {
+fn under_tip(screen: Str) -> Text {
   expect remark(screen).starts_with("Tip 3 of 3: ")
-  screen.text().lines()[21].trim()
+  remark_rows(screen)[1]
 }
 
 test "if the mud runs out, she's told to keep following the tip, unless she strays" with scenarios {
@@ -378,11 +373,11 @@ test "a refusal hides the third tip and its warning until she moves, even after 
     for keys in ["6ttt{solutions[5][..30]}e", "?x"] {
       refused = window.press(keys)
       expect remark(refused) == "There's no stone here. Stand on one to pick it up."
-      expect refused.text().contains("Turn 30 ")
+      expect refused.contains("Turn 30 ")
     }
 
     moved = window.press(right)
-    expect moved.text().contains("Turn 31 ")
+    expect moved.contains("Turn 31 ")
     expect under_tip(moved) == "The hill has run out of mud. Keep following the tip."
   })
 }
@@ -390,10 +385,10 @@ test "a refusal hides the third tip and its warning until she moves, even after 
 test "a marked tile can stay dry, so the guide only says where mud would land" with scenarios {
   with_window((edit window) => {
     expect tiles_with(window.press("1" + up + right.repeat(3) + left), '?').has((8, 5))
-    guide = window.press("?").text()
+    guide = window.press("?")
     expect guide.contains("where mud would land if that vent alone erupted now.")
     erupting = window.press("? ")
-    expect erupting.text().contains("A hiccups") and tiles_with(erupting, '≈') == []
+    expect erupting.contains("A hiccups") and tiles_with(erupting, '≈') == []
   })
 }
 

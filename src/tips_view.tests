@@ -1,20 +1,14 @@
 import ./helpers { solutions }
 import ./levels
-import ./player { Player }
-
-fn screen_after(keys: Str) -> Text {
-  var player = Player.new()
-  player.press(keys).text()
-}
-
-// The three rows above the line of keys.
-fn remarks_after(keys: Str) -> List<Text> {
-  screen_after(keys).lines()[20..23].map(line => "{line.trim()}").filter(line => line != "")
-}
+import ./player { Player, screen_after }
+import ./screens { remark_rows }
 
 test "the last tip has a character for each turn, and at most 60 to a row" {
-  expect remarks_after("7ttt..dse")
-    == ["Tip 3 of 3: ..→↓E[↑]↑↑E→↓↓↓↓↓......↑↑↑↑↑←E→→→→→E↓↓↓E↓↓↓←.↑↑→→E↑↑↑→→↓→↑→→↓.", "↓←←↓↓↓→→"]
+  expect remark_rows(screen_after("7ttt..dse")) == [
+    "Tip 3 of 3: ..→↓E[↑]↑↑E→↓↓↓↓↓......↑↑↑↑↑←E→→→→→E↓↓↓E↓↓↓←.↑↑→→E↑↑↑→→↓→↑→→↓.",
+    "↓←←↓↓↓→→",
+    "",
+  ]
 }
 
 test "the third tip's brackets follow her through every turn of every solution" {
@@ -23,7 +17,7 @@ test "the third tip's brackets follow her through every turn of every solution" 
   var player = Player.new()
   _ = player.press("{number + 1}ttt")
   for turn, key in solutions[number].char_list() {
-    shown = player.press("").text().lines()[20..22].map(line => "{line.trim()}").join("")
+    shown = remark_rows(player.press("").text())[..2].join("")
     (done, left) = (symbols[..turn].join(""), symbols[turn + 1..].join(""))
     expect shown.starts_with("Tip 3 of 3: {done}[{symbols[turn]}]{left}")
     _ = player.press("{key}")
@@ -31,13 +25,13 @@ test "the third tip's brackets follow her through every turn of every solution" 
 }
 
 test "no move is in brackets once she has strayed, even if her later turns match" {
-  expect remarks_after("1ttt" + each("d", ".ddd", "wdddd", ".".repeat(22)))
-    == ["Tip 3 of 3: ↑→→→......→→→→↓→→→→→↓"]
+  expect remark_rows(screen_after("1ttt" + each("d", ".ddd", "wdddd", ".".repeat(22))))
+    == ["Tip 3 of 3: ↑→→→......→→→→↓→→→→→↓", "", ""]
 }
 
 test "the brackets count the turns that she took before asking, and an undone restart" {
-  expect remarks_after(each("1wdttt", "1wdtttru", "1twdttt??"))
-    == ["Tip 3 of 3: ↑→[→]→......→→→→↓→→→→→↓"]
+  expect remark_rows(screen_after(each("1wdttt", "1wdtttru", "1twdttt??")))
+    == ["Tip 3 of 3: ↑→[→]→......→→→→↓→→→→→↓", "", ""]
 }
 
 test "a refusal takes the last tip's place until her next move" {
@@ -61,9 +55,9 @@ test "T does nothing after a win" {
 test "the last tip doesn't hide a warning, even when it takes two rows" {
   var hills = copy levels.all
   hills[6].deep_mud = 0
-  var player = Player.new(hills: hills)
-  expect player.press("7tttd").text().lines()[22].trim() == "The hill has run out of mud."
-  expect remarks_after("4tttdsedsdeawwwwwdddddsa" + ".".repeat(12))[1] == "You're hemmed in."
+  expect remark_rows(screen_after("7tttd", hills: hills))[2] == "The hill has run out of mud."
+  expect remark_rows(screen_after("4tttdsedsdeawwwwwdddddsa" + ".".repeat(12)))[1]
+    == "You're hemmed in."
 }
 
 test "nor that she should keep following it" {
@@ -71,7 +65,6 @@ test "nor that she should keep following it" {
   var hills = copy levels.all
   solution = hills[5].solution
   hills[5].solution = solution[..30] + List.filled(30, Action.wait) + solution[30..]
-  var player = Player.new(hills: hills)
-  expect player.press("6ttt" + solutions[5][..30]).text().lines()[22].trim()
+  expect remark_rows(screen_after("6ttt" + solutions[5][..30], hills: hills))[2]
     == "The hill has run out of mud. Keep following the tip."
 }

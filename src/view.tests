@@ -3,34 +3,29 @@ import ./forecast { Mark }
 import ./helpers { drawn_keys, keys_for, solutions, wandering_keys }
 import ./levels
 import ./map_view
-import ./player { Player }
+import ./player { Player, screen_after }
+import ./screens {
+  above_last_line, last_line, menu_entry, news, panel, picture, single_spaced, status,
+}
 import ./wild
 
-// Returns the text on the screen after these keys are typed.
-fn screen_from_menu(keys: Str, size: (Int, Int) = (80, 24)) -> Text {
-  var player = Player.new(size)
-  player.press(keys).text()
-}
-
-// The same, starting on the first hill.
-fn screen_after(keys: Str) -> Text { screen_from_menu("\r" + keys) }
-
 test "arrows, WASD and HJKL all walk, in either case" {
-  walked = screen_after("ddwasd")
+  walked = screen_after("1ddwasd")
   expect walked.contains("Turn 6")
-  expect screen_after(each("llkhjl", "DDWASD", "\x1b[C\x1b[C\x1b[A\x1b[D\x1b[B\x1b[C")) == walked
+  expect screen_after("1" + each("llkhjl", "DDWASD", "\x1b[C\x1b[C\x1b[A\x1b[D\x1b[B\x1b[C"))
+    == walked
 }
 
 test "a refused move takes no turn, and says why until the next one" {
-  expect screen_after("a").contains("Turn 0") and screen_after("a").contains("not leaving")
-  expect screen_after("a ") == screen_after(".")
+  expect screen_after("1a").contains("Turn 0") and screen_after("1a").contains("not leaving")
+  expect screen_after("1a ") == screen_after("1.")
 }
 
 test "U and Backspace undo a turn, a restart or a win" {
   undo = each("u", "\x7f", "\x08")
-  expect screen_after("dd{undo}") == screen_after("d")
-  expect screen_after("ddr{undo}") == screen_after("dd")
-  expect screen_after("{solutions[0]}{undo}").contains(each("Turn 20", "Rhythms"))
+  expect screen_after("1dd{undo}") == screen_after("1d")
+  expect screen_after("1ddr{undo}") == screen_after("1dd")
+  expect screen_after("1{solutions[0]}{undo}").contains(each("Turn 20", "Rhythms"))
 }
 
 // The two ways in which terminals send each key that isn't a character.
@@ -46,28 +41,28 @@ const spellings: List<(Text, Text)> = [
 test "on every page, a key does the same however the terminal sends it" {
   page = each("s", "?", "1dd", "1{solutions[0]}")
   (usual, other) = spellings[each(0..spellings.size)]
-  expect screen_from_menu(page + other) == screen_from_menu(page + usual)
+  expect screen_after(page + other) == screen_after(page + usual)
 }
 
-test "R restarts" { expect screen_after("ddr") == screen_after("") }
+test "R restarts" { expect screen_after("1ddr") == screen_after("1") }
 
 test "the second T gives this hill's own tip" {
-  expect screen_after("tt").contains("Stand on A")
-  expect screen_from_menu("4tt").contains("Dam the gully")
+  expect screen_after("1tt").contains("Stand on A")
+  expect screen_after("4tt").contains("Dam the gully")
 }
 
 test "the first two tips last until she moves, undoes, restarts or leaves, and then begin again" {
   keys = each("d", "e", "u", "r", "q1", "q2") + each("", "t")
-  expect screen_after("d{each("t", "tt")}{keys}") == screen_after("d{keys}")
+  expect screen_after("1d{each("t", "tt")}{keys}") == screen_after("1d{keys}")
 }
 
-test "Enter leaves a hill only after a win" { expect screen_after("dd\r") == screen_after("dd") }
+test "Enter leaves a hill only after a win" { expect screen_after("1dd\r") == screen_after("1dd") }
 
 test "Q and Escape go to the menu, and from there only Q quits" {
   var player = Player.new()
   _ = player.press("1")
   player.session.send_event(:key(each(Key.char('q'), :escape), :plain))
-  expect player.press("").text() == screen_from_menu("")
+  expect player.press("").text() == screen_after("")
   player.session.send_event(:key(:escape, :plain))
   _ = player.press("")
   expect not player.session.has_quit()
@@ -76,9 +71,7 @@ test "Q and Escape go to the menu, and from there only Q quits" {
 }
 
 // The top line of the second hill's screen, with single spaces.
-fn status_after(keys: Str) -> Text {
-  screen_from_menu("2{keys}").lines()[0].words().list().join(" ")
-}
+fn status_after(keys: Str) -> Text { single_spaced(status(screen_after("2{keys}"))) }
 
 test status_after {
   ""       => "2. Scalding Creek Deep mud 50 Turn 0 (par 35)"
@@ -90,32 +83,31 @@ test status_after {
 }
 
 test "the screen tells what the vents have just done" {
-  expect screen_after("wddd").contains("B is bubbling.")
-  expect screen_after("wddd.").contains("B hiccups 4 mud, and A knocks under your boots!")
-  expect screen_from_menu("4....").contains("B belches 6 mud.")
+  expect screen_after("1wddd").contains("B is bubbling.")
+  expect screen_after("1wddd.").contains("B hiccups 4 mud, and A knocks under your boots!")
+  expect screen_after("4....").contains("B belches 6 mud.")
 }
 
 test "three covered vents knock together" {
-  expect screen_from_menu("5" + solutions[4][..47]).lines()[18].trim()
+  expect news(screen_after("5" + solutions[4][..47]))
     == "B belches 6 mud, and A and C and D knock together!"
 }
 
 test "eruptions are told in alphabetical order, and then what's bubbling" {
-  expect screen_from_menu("845\r    ").lines()[18].trim()
-    == "E hiccups 3 mud. F belches 6 mud. A is bubbling."
+  expect news(screen_after("845\r    ")) == "E hiccups 3 mud. F belches 6 mud. A is bubbling."
 }
 
 test "it says when the mud has run out" {
-  expect screen_after("wddd" + ".".repeat(60)).contains("run out of mud")
+  expect screen_after("1wddd" + ".".repeat(60)).contains("run out of mud")
 }
 
 test "it says when she's hemmed in" {
   // She caps B, dams the gully herself, and the mud piles up around her.
-  expect screen_from_menu("4dsedsdeawwwwwdddddsa" + ".".repeat(12)).contains("hemmed in")
+  expect screen_after("4dsedsdeawwwwwdddddsa" + ".".repeat(12)).contains("hemmed in")
 }
 
 test "it gives neither warning while she has mud and room" {
-  screen = screen_after("wddd......")
+  screen = screen_after("1wddd......")
   expect screen.contains("behind that cliff") and not screen.contains(each("hemmed in", "run out"))
 }
 
@@ -142,15 +134,14 @@ test "nothing but a turn makes Q ask" {
 }
 
 test "the question takes the place of the line of keys, and of nothing else" {
-  (menu, asking) = (screen_after("wq").lines(), screen_after("wqq").lines())
-  expect asking == menu[..23] + [" {question}"]
+  expect screen_after("1wqq") == above_last_line(screen_after("1wq")) + "\n {question}"
 }
 
 test "in a small window the question is all that shows, and it wraps to fit" {
   var player = Player.new()
   _ = player.press("1w")
   player.session.resize(each((79, 24), (80, 1), (40, 2), (20, 4), (7, 10)))
-  expect player.press("q").text().words().list().join(" ") == question
+  expect single_spaced(player.press("q").text()) == question
   _ = player.press("y")
   expect player.session.has_quit()
 }
@@ -226,38 +217,29 @@ test "neither a paste nor the passing of time answers the question" {
 }
 
 test "a small window asks for more room" {
-  expect screen_from_menu("", each((79, 24), (80, 23))).contains("needs 80 columns")
+  expect screen_after("", each((79, 24), (80, 23))).contains("needs 80 columns")
 }
 
 test "a large window has the same page in its middle, and nothing around it" {
-  page = screen_from_menu("1").lines().map(line => " ".repeat(10) + line)
+  page = screen_after("1").lines().map(line => " ".repeat(10) + line)
   margin = List.filled(3, Text())
-  expect screen_from_menu("1", (100, 30)).split('\n').map(line => line.trim_end())
+  expect screen_after("1", (100, 30)).split('\n').map(line => line.trim_end())
     == (margin + page + margin).map(line => line.trim_end())
 }
 
 test "the notes chart each vent, and show a link once it's found" {
-  expect not screen_after("wddd").contains("A══B")
-  expect screen_after("wddd.").contains(each("····_!", "····o▲", "A══B"))
+  expect not screen_after("1wddd").contains("A══B")
+  expect screen_after("1wddd.").contains(each("····_!", "····o▲", "A══B"))
 }
 
 test "the notebook shows the plumbing, but only after a win" {
-  expect not screen_after("wddd......").contains("A → B")
-  expect screen_after(solutions[0]).contains(each("A → B", "holds 4, gains 1", "right on par"))
-}
-
-// The lines of the panel beside the map, without the blank ones.
-fn panel(screen: Str) -> List<Text> {
-  lines = screen.lines()[1..=map_view.height].map(line => {
-    cells = line.pad_end(80).char_list()[1 + map_view.width..]
-    "{cells.map(cell => "{cell}").join("").trim()}"
-  })
-
-  lines.filter(line => not line.is_empty())
+  expect not screen_after("1wddd......").contains("A → B")
+  expect screen_after("1" + solutions[0])
+    .contains(each("A → B", "holds 4, gains 1", "right on par"))
 }
 
 test "the chart has a symbol for each sign, with the newest under the word now" {
-  expect panel(screen_after(".wddd..")) == [
+  expect panel(screen_after("1.wddd..")) == [
     "Rhythms            now",
     "A             ····oø!_",
     "B             ·····o▲·",
@@ -267,8 +249,8 @@ test "the chart has a symbol for each sign, with the newest under the word now" 
 }
 
 test "a step from the last notebook, the screen has all that she has learned, and no more" {
-  screen = screen_from_menu("7" + solutions[6].trim_suffix("d"))
-  expect screen.lines().map(line => line.trim_end()).join("\n") == """
+  screen = screen_after("7" + solutions[6].trim_suffix("d"))
+  expect picture(screen) == """
      7. The Hiccuping Hill                          Deep mud 127   Turn 67 (par 68)
         1╭──╮   1   2▌  4   4╭──╮   4▌  7   8   7 ~  ~     Rhythms            now
          ╰──╯     ·· ▌       ╰──╯    ▌            ~    ~   A ····················
@@ -297,7 +279,7 @@ test "a step from the last notebook, the screen has all that she has learned, an
 }
 
 test "a win gives her score against par, and the keys for going on" {
-  screen = screen_after(solutions[0].replace("......", "......."))
+  screen = screen_after("1" + solutions[0].replace("......", "......."))
   expect screen.contains(each("22 turns, 1 over par", "Enter go on"))
 }
 
@@ -310,7 +292,7 @@ test "the bubbles move as time passes, but the game doesn't" {
 }
 
 test "the notebook lists each chamber's vents from the least resistant to the most" {
-  expect panel(screen_from_menu("6" + solutions[5])) == [
+  expect panel(screen_after("6" + solutions[5])) == [
     "Your notebook says",
     "B",
     "╚═(≈≈)",
@@ -323,7 +305,7 @@ test "the notebook lists each chamber's vents from the least resistant to the mo
 
 test "every hill's notebook has all of its plans" {
   number = each(0..solutions.size)
-  lines = panel(screen_from_menu("{number + 1}{solutions[number]}"))
+  lines = panel(screen_after("{number + 1}{solutions[number]}"))
   plans = levels.all[number].chambers
   expect lines.size == 1 + 3 * plans.size
   for i, plan in plans {
@@ -333,45 +315,45 @@ test "every hill's notebook has all of its plans" {
 }
 
 test "winning each hill leads to the next, and the last to the scores" {
-  scores = screen_after(solutions.join("\r") + "\r")
+  scores = screen_after("1" + solutions.join("\r") + "\r")
   for keys in solutions {
     expect scores.contains("par {keys.size}   won in {keys.size}")
   }
 }
 
 test "the menu stops at its ends, and takes a hill's number" {
-  expect screen_from_menu("w09") == screen_from_menu("")
-  expect screen_from_menu("ssssss\r") == screen_from_menu("7")
-  expect screen_from_menu("sssssssss" + each("\r", " ")) == screen_from_menu("8")
+  expect screen_after("w09") == screen_after("")
+  expect screen_after("ssssss\r") == screen_after("7")
+  expect screen_after("sssssssss" + each("\r", " ")) == screen_after("8")
 }
 
 test "the menu points at the chosen hill, and Space opens it too" {
-  expect screen_from_menu("ssw").contains("@ 2. Scalding Creek")
-  expect screen_from_menu(each("sa", "sd")) == screen_from_menu("s")
-  expect screen_from_menu("ssw ") == screen_from_menu("2")
+  expect screen_after("ssw").contains("@ 2. Scalding Creek")
+  expect screen_after(each("sa", "sd")) == screen_after("s")
+  expect screen_after("ssw ") == screen_after("2")
 }
 
 test "the menu shows her own score, for just the hills that she has won" {
-  menu = screen_after("{solutions[0].replace("......", ".......")}q")
+  menu = screen_after("1{solutions[0].replace("......", ".......")}q")
   expect menu.contains("par 21   won in 22") and menu.count("won in") == 1
 }
 
 test "a hill is kept as she left it, unless it was won" {
-  expect screen_after("ddq2dq1") == screen_after("dd")
-  expect screen_after(solutions[0] + "q1").contains("Turn 0")
+  expect screen_after("1ddq2dq1") == screen_after("1dd")
+  expect screen_after("1" + solutions[0] + "q1").contains("Turn 0")
 }
 
 test "the guide says how her reach is marked" {
-  expect screen_after("?").contains("you can reach are bold and white.")
+  expect screen_after("1?").contains("you can reach are bold and white.")
 }
 
 test "the guide explains each mark that the map can show" {
-  expect screen_after("?").contains("  {map_view.mark_symbol(each(Mark.all))}   marks ")
+  expect screen_after("1?").contains("  {map_view.mark_symbol(each(Mark.all))}   marks ")
 }
 
 // Each sentence is a promise to her, so check any new one against the rules in NOTES.md.
 test "the whole guide shows, and promises no more than the rules do" {
-  expect screen_after("wddda?").lines().map(line => line.trim_end()).join("\n") == """
+  expect picture(screen_after("1wddda?")) == """
      Field guide
 
      Hidden chambers fill from the deep mud with every turn. A full one empties
@@ -400,8 +382,8 @@ test "the whole guide shows, and promises no more than the rules do" {
 }
 
 test "the key that closes the guide does nothing else" {
-  expect screen_after("?").contains("Field guide")
-  expect screen_after("?d") == screen_after("")
+  expect screen_after("1?").contains("Field guide")
+  expect screen_after("1?d") == screen_after("1")
 }
 
 // The library ends whatever doesn't fit in an ellipsis.
@@ -415,11 +397,10 @@ test "everything fits on 80 by 24, on every turn of every solution" {
 
 test "no keys can break the screen" (number: app.LevelIndex, choices: List<u8>) {
   typed = drawn_keys(choices, wandering_keys)
-  expect not screen_from_menu("{number + 1}{typed}").contains("…")
+  expect not screen_after("{number + 1}{typed}").contains("…")
 }
 
-// The last line of the screen.
-fn question_after(keys: Str) -> Text { "{screen_from_menu(keys).lines()[23].trim()}" }
+fn question_after(keys: Str) -> Text { last_line(screen_after(keys)) }
 
 test question_after {
   "8"            => "Wild hill number (1 to 999):"
@@ -431,42 +412,42 @@ test question_after {
 }
 
 test "the question about a number takes the place of the line of keys, and of nothing else" {
-  expect screen_from_menu("8").lines()[..23] == screen_from_menu("sssssss").lines()[..23]
-  expect screen_from_menu("").contains("  8. Wild hills")
+  expect above_last_line(screen_after("8")) == above_last_line(screen_after("sssssss"))
+  expect screen_after("").contains("  8. Wild hills")
 }
 
 test "at that question, other plain keys do nothing" {
   key = each("?", " ", "w", "s", "u", "t", "y", "-", ".", "٣", "\t", "\x1b[A", "\x1b[3~")
-  expect screen_from_menu("84{key}") == screen_from_menu("84")
+  expect screen_after("84{key}") == screen_after("84")
 }
 
 test "Q and Escape go back from it to the menu" {
   var player = Player.new()
   _ = player.press("84")
   player.session.send_event(:key(each(Key.char('q'), :char('Q'), :escape), :plain))
-  expect player.press("").text() == screen_from_menu("sssssss") and not player.session.has_quit()
+  expect player.press("").text() == screen_after("sssssss") and not player.session.has_quit()
 }
 
 fn wild_solution(number: wild.Number) -> Text { keys_for(wild.level(number).solution) }
 
 test "after a win on a wild hill, Enter opens the next, which is then the one she last opened" {
   keys = "841\r{wild_solution(41)}\r"
-  expect screen_from_menu(keys + each("", "q8\r", "q3q8\r")) == screen_from_menu("842\r")
+  expect screen_after(keys + each("", "q8\r", "q3q8\r")) == screen_after("842\r")
 }
 
 test "a wild hill keeps its best score, and starts again once it's won" {
   par = wild.level(5).par()
   keys = "85\r{wild_solution(5)}\r"
-  expect not screen_from_menu("{keys}q").contains("won in")
-  expect screen_from_menu("{keys}q85\r").contains("Turn 0 ")
-  expect screen_from_menu("{keys}q85\rq").contains("par {par}   won in {par}")
+  expect not screen_after("{keys}q").contains("won in")
+  expect screen_after("{keys}q85\r").contains("Turn 0 ")
+  expect screen_after("{keys}q85\rq").contains("par {par}   won in {par}")
 }
 
 test "a win by standing in the mud's way counts, even under par" {
   keys = "8597\rwd" + " ".repeat(19) + "sawwwwdwwwd"
-  expect screen_from_menu(keys).lines()[18].trim()
+  expect news(screen_after(keys))
     == "Your notebook, only slightly muddy! That took 32 turns, 47 under par."
-  expect screen_from_menu("{keys}q").lines()[19].trim()
+  expect menu_entry(screen_after("{keys}q"), 8).trim()
     == "@ 8. Wild hills (597)     par 79   won in 32"
 }
 
@@ -474,8 +455,8 @@ test "a win by standing in the mud's way counts, even under par" {
 const longest = 895
 
 test "the menu's lines stay in line, even for a par of three digits" {
-  lines = screen_from_menu("8{longest}\r{wild_solution(longest)}q").lines()
-  expect lines[18..20] == [
+  menu = screen_after("8{longest}\r{wild_solution(longest)}q")
+  expect [7, 8].map(number => menu_entry(menu, number)) == [
     "                   7. The Hiccuping Hill   par 68",
     "                 @ 8. Wild hills (895)     par 111  won in 111",
   ]
