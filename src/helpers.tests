@@ -3,6 +3,7 @@ import ./grid { Spot }
 import ./layout { ChamberPlan, Layout }
 import ./levels
 import ./moves { actions }
+import ./wild
 
 // A tile's column and row as a player would count them, with (1, 1) at the top left.
 pub type Place = (Int, Int)
@@ -69,3 +70,8 @@ pub const wandering_keys = "wasddd..eeurt?\r"
 
 // The keys that win each of the seven hills in par.
 pub const solutions: List<Text> = levels.all.map(level => keys_for(level.solution))
+
+pub fn wild_solution(number: wild.Number) -> Text { keys_for(wild.level(number).solution) }
+
+// The wild hill with the longest par.
+pub const longest_wild = 895

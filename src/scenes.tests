@@ -1,75 +1,14 @@
-// These tests run the real main on a simulated terminal, and read back what it has drawn there.
-import tasks
-import extra/tui { Frame, Pane }
-import server/scenarios { HostProcess, start_command }
+// These tests run the real main on a simulated terminal.
+import server/scenarios
 import ./game { Action }
-import ./helpers { Place, keys_for, solutions }
-import ./main
+import ./helpers { Place, solutions, wild_solution }
 import ./screens {
-  bold_heights, last_line, menu_entry, moves_left, remark, remark_rows, single_spaced, status,
-  tile_at, tiles_with,
+  asking_to_quit, bold_heights, hill_keys, is_on_wild_hill, last_line, menu_entry, menu_keys,
+  moves_left, remark, remark_rows, shows, single_spaced, status, tile_at, tiles_with,
 }
-import ./wild
-
-const up = "\x1b[A"
-const down = "\x1b[B"
-const right = "\x1b[C"
-const left = "\x1b[D"
-const question = "Quit? Nothing is saved. Y quits, and any other key stays."
-const menu_keys = "↑↓ choose  Enter set out  ? guide  Q quit"
-const hill_keys = "←↑↓→ walk  Space wait  E stone  U undo  R restart  T tip  ? guide  Q menu"
-
-data Window { program: HostProcess, pane: Pane, bytes_shown: Size = 0 }
-
-// Starts the program at 80 by 24. `variables` are written as in a shell.
-fn Window.open(variables: Str = "") -> Window {
-  var window = Window {
-    program: start_command(variables, has_terminal: true),
-    pane: Pane.new(80, 24, 0),
-  }
-
-  _ = window.look()
-  window
+import ./window {
+  Window, backspace_key, down_key, left_key, right_key, terminals, up_key, with_window,
 }
-
-fn Window.frame(self) -> Frame { @pane.frame(0) }
-
-// Gives the program time to answer, and returns what's then on the screen.
-fn Window.look(edit self) -> Text {
-  _ = tasks.sleep(200ms)
-  output = @program.terminal_output()
-  _ = @pane.push(output.bytes[@bytes_shown..])
-  @bytes_shown = output.size
-  @frame().text()
-}
-
-fn Window.press(edit self, keys: Str) -> Text {
-  @program.type_text(keys)
-  @look()
-}
-
-fn Window.resize(edit self, columns: tui.Dimension, rows: tui.Dimension) -> Text {
-  @pane.resize(columns, rows)
-  @program.resize(columns, rows)
-  @look()
-}
-
-// Starts the program afresh, for one scene.
-fn with_window(variables: Str = "", scene: fn(edit Window)) {
-  scenarios.run(main.main, autostart: false, () => {
-    var window = Window.open(variables)
-    scene(edit window)
-  })
-}
-
-// Whether the screen shows this page, with these words on its last line.
-fn shows(screen: Str, page: Str, bottom: Str) -> Bool {
-  screen.contains(page) and last_line(screen) == bottom
-}
-
-const terminals = [
-  "NO_COLOR=1", "TERM=dumb", "TERM=linux", "TERM=xterm-256color", "COLORTERM=truecolor",
-]
 
 test "on every terminal, the ramp and the notebook turn bold once the mud dries" with scenarios {
   notebook = (13, 5)
@@ -79,7 +18,7 @@ test "on every terminal, the ramp and the notebook turn bold once the mud dries"
     at_first = bold_heights(window.frame())
     expect at_first.size == 48 and not at_first.has(notebook)
 
-    expect window.press(up + right.repeat(3) + " ".repeat(8)).contains("Turn 12")
+    expect window.press(up_key + right_key.repeat(3) + " ".repeat(8)).contains("Turn 12")
     expect not bold_heights(window.frame()).has_any(cut_off)
     _ = window.press(" ")
     expect bold_heights(window.frame()).has_all(cut_off)
@@ -87,7 +26,7 @@ test "on every terminal, the ramp and the notebook turn bold once the mud dries"
 }
 
 test "before her first turn, Q quits at once" with scenarios {
-  keys = each("q", "1{left}qq")
+  keys = each("q", "1{left_key}qq")
   with_window((edit window) => {
     _ = window.press(keys)
     expect window.program.exit_code() == 0
@@ -97,7 +36,7 @@ test "before her first turn, Q quits at once" with scenarios {
 test "after it, Q asks, and then Y or Ctrl-C ends the program" with scenarios {
   (answer, status) = each(("y", 0), ("Y", 0), ("\x03", 130))
   with_window((edit window) => {
-    expect shows(window.press("1{up}qq"), "@ 1. First Hiccup", question)
+    expect shows(window.press("1{up_key}qq"), "@ 1. First Hiccup", asking_to_quit)
     expect window.program.exit_code() is none
     _ = window.press(answer)
     expect window.program.exit_code() == status
@@ -106,7 +45,7 @@ test "after it, Q asks, and then Y or Ctrl-C ends the program" with scenarios {
 
 test "a signal doesn't wait for her answer" with scenarios {
   with_window((edit window) => {
-    _ = window.press("1{up}qq")
+    _ = window.press("1{up_key}qq")
     window.program.signal(:term)
     expect window.program.wait_for_exit(1s) == 143
   })
@@ -114,8 +53,8 @@ test "a signal doesn't wait for her answer" with scenarios {
 
 test "holding Q down never quits, even after an undo" with scenarios {
   with_window((edit window) => {
-    expect shows(window.press("1{up}u" + "q".repeat(11)), "@ 1. First Hiccup", menu_keys)
-    expect shows(window.press("q"), "@ 1. First Hiccup", question)
+    expect shows(window.press("1{up_key}u" + "q".repeat(11)), "@ 1. First Hiccup", menu_keys)
+    expect shows(window.press("q"), "@ 1. First Hiccup", asking_to_quit)
     expect window.program.exit_code() is none
   })
 }
@@ -124,18 +63,18 @@ test "the key that she stays with does nothing else" with scenarios {
   // After the number of a hill come Esc, Ctrl-L, Ctrl-Z and the keypad's middle key.
   key = each("2", "\x1b", "\x0c", "\x1a", "\x1b[E")
   with_window((edit window) => {
-    expect shows(window.press("1{up}qq{key}"), "@ 1. First Hiccup", menu_keys)
+    expect shows(window.press("1{up_key}qq{key}"), "@ 1. First Hiccup", menu_keys)
     expect window.press("\r").contains(each("1. First Hiccup", "Turn 1 "))
   })
 }
 
 test "resizing neither answers the question nor hides it" with scenarios {
   with_window((edit window) => {
-    hill = window.press("1{up}")
+    hill = window.press("1{up_key}")
     expect status(hill).contains("First Hiccup") and status(hill).contains("Turn 1 ")
     _ = window.resize(40, 10)
-    expect single_spaced(window.press("q")) == question
-    expect shows(window.resize(80, 24), status(hill), question)
+    expect single_spaced(window.press("q")) == asking_to_quit
+    expect shows(window.resize(80, 24), status(hill), asking_to_quit)
     expect shows(window.press(" "), status(hill), last_line(hill))
   })
 }
@@ -170,26 +109,19 @@ test "without color, the last tip brackets her next move for as long as she foll
     with scenarios {
   with_window("NO_COLOR=1", (edit window) => {
     expect remark(window.press("1ttt")) == "Tip 3 of 3: [↑]→→→......→→→→↓→→→→→↓"
-    expect remark(window.press(up + right + right)) == "Tip 3 of 3: ↑→→[→]......→→→→↓→→→→→↓"
-    expect remark(window.press(left)) == "Tip 3 of 3: ↑→→→......→→→→↓→→→→→↓"
+    expect remark(window.press(up_key + right_key + right_key))
+      == "Tip 3 of 3: ↑→→[→]......→→→→↓→→→→→↓"
+    expect remark(window.press(left_key)) == "Tip 3 of 3: ↑→→→......→→→→↓→→→→→↓"
     expect remark(window.press("u")) == "Tip 3 of 3: ↑→→[→]......→→→→↓→→→→→↓"
     expect remark(window.press("r")) == "Tip 3 of 3: [↑]→→→......→→→→↓→→→→→↓"
   })
 }
 
-const backspace = "\x7f"
-
-// Whether the screen has this wild hill, at this turn.
-fn is_on(screen: Str, number: Int, turn: Int) -> Bool {
-  title = status(screen)
-  title.starts_with(" Wild hill {number}  ") and title.contains("Turn {turn} ")
-}
-
 test "she opens a wild hill by up to three digits, or else the last one" with scenarios {
   with_window((edit window) => {
-    expect is_on(window.press("8\r"), 1, 0)
-    expect is_on(window.press("q84275{backspace}\r"), 42, 0)
-    expect is_on(window.press("q8\r"), 42, 0)
+    expect is_on_wild_hill(window.press("8\r"), 1, 0)
+    expect is_on_wild_hill(window.press("q84275{backspace_key}\r"), 42, 0)
+    expect is_on_wild_hill(window.press("q8\r"), 42, 0)
   })
 }
 
@@ -204,10 +136,10 @@ test "zero is refused, and asking for it is no turn" with scenarios {
 
 // The key that a player would press for each of the third tip's symbols.
 table key_shown_for(action: Action) -> Str {
-  :walk(:north) => up
-  :walk(:east)  => right
-  :walk(:south) => down
-  :walk(:west)  => left
+  :walk(:north) => up_key
+  :walk(:east)  => right_key
+  :walk(:south) => down_key
+  :walk(:west)  => left_key
   :wait         => "."
   :stone        => "E"
 }
@@ -238,11 +170,12 @@ test "the last tip wins a wild hill, and the menu then gives her score" with sce
 
 test "each wild hill keeps its own position and undo" with scenarios {
   with_window((edit window) => {
-    expect is_on(window.press("87\r     "), 7, 5)
+    expect is_on_wild_hill(window.press("87\r     "), 7, 5)
     second = window.press("q88\r")
-    expect is_on(second, 8, 0) and second.contains("Nothing yet.")
-    expect is_on(window.press("q8007\r"), 7, 5) and is_on(window.press("u"), 7, 4)
-    expect shows(window.press("qq"), "@ 8. Wild hills", question)
+    expect is_on_wild_hill(second, 8, 0) and second.contains("Nothing yet.")
+    expect is_on_wild_hill(window.press("q8007\r"), 7, 5)
+      and is_on_wild_hill(window.press("u"), 7, 4)
+    expect shows(window.press("qq"), "@ 8. Wild hills", asking_to_quit)
 
     // This program opens hill 8 first, and is looked at after just as long, for the ripples' sake.
     var other = Window.open()
@@ -273,7 +206,7 @@ const second_pile: List<Place> = [(8, 3), (7, 4), (8, 4), (8, 5)]
 
 test "on every terminal, the marked tiles keep their heights, and then get wet" with scenarios {
   with_window(each(terminals), (edit window) => {
-    bubbling = window.press("1" + up + right.repeat(3) + " ".repeat(5))
+    bubbling = window.press("1" + up_key + right_key.repeat(3) + " ".repeat(5))
     expect bubbling.contains("Turn 9 ") and marked(bubbling) == second_pile
     expect second_pile.map(place => tile_at(bubbling, place)[3]) == ['1', '1', '2', '2']
     erupting = window.press(" ")
@@ -283,9 +216,9 @@ test "on every terminal, the marked tiles keep their heights, and then get wet" 
 
 test "covering a bubbling vent moves the marks to the next" with scenarios {
   with_window((edit window) => {
-    open = window.press("1" + up + right.repeat(3) + " " + left + " ".repeat(8))
+    open = window.press("1" + up_key + right_key.repeat(3) + " " + left_key + " ".repeat(8))
     expect open.contains("Turn 14 ") and marked(open) == [(4, 2)]
-    covered = window.press(right)
+    covered = window.press(right_key)
     expect covered.contains("oø") and covered.contains("B is bubbling.")
     expect marked(covered) == second_pile
   })
@@ -316,7 +249,7 @@ test "on a wild hill, two vents that bubble together are both marked" with scena
 
 test "on every terminal, a vent's mark is ? until she knows how much it gives" with scenarios {
   with_window(each(terminals), (edit window) => {
-    unknown = window.press("1" + up + right.repeat(3))
+    unknown = window.press("1" + up_key + right_key.repeat(3))
     expect tiles_with(unknown, '?') == [(8, 5)] and tiles_with(unknown, '×') == []
     known = window.press(" u")
     expect marked(known) == [(8, 4), (7, 5), (8, 5), (8, 6)]
@@ -325,19 +258,14 @@ test "on every terminal, a vent's mark is ? until she knows how much it gives" w
 
 test "two vents whose amounts she doesn't know each get a ?" with scenarios {
   with_window((edit window) => {
-    screen = window.press("1" + up + right.repeat(3) + left)
+    screen = window.press("1" + up_key + right_key.repeat(3) + left_key)
     expect tiles_with(screen, '?') == [(4, 2), (8, 5)] and tiles_with(screen, '×') == []
   })
 }
 
-// The keys for the first moves of a wild hill's third tip.
-fn first_moves(number: wild.Number, count: Size) -> Text {
-  keys_for(wild.level(number).solution[..count])
-}
-
 test "a tile that would get both marks gets ?" with scenarios {
   with_window((edit window) => {
-    screen = window.press("8570\r" + first_moves(570, 11))
+    screen = window.press("8570\r" + wild_solution(570)[..11])
     expect screen.contains("A is bubbling. C is bubbling.")
     expect tiles_with(screen, '×') == [(1, 1), (1, 2)] and tiles_with(screen, '?') == [(3, 3)]
   })
@@ -360,7 +288,7 @@ test "if the mud runs out, she's told to keep following the tip, unless she stra
 
 test "so she is if she's hemmed in, until she puts the tip away" with scenarios {
   with_window((edit window) => {
-    expect under_tip(window.press("8516\rttt" + first_moves(516, 10)))
+    expect under_tip(window.press("8516\rttt" + wild_solution(516)[..10]))
       == "You're hemmed in. Keep following the tip."
     expect remark(window.press("t"))
       == "You're hemmed in. If waiting doesn't open a way out, press U to undo."
@@ -376,7 +304,7 @@ test "a refusal hides the third tip and its warning until she moves, even after 
       expect refused.contains("Turn 30 ")
     }
 
-    moved = window.press(right)
+    moved = window.press(right_key)
     expect moved.contains("Turn 31 ")
     expect under_tip(moved) == "The hill has run out of mud. Keep following the tip."
   })
@@ -384,7 +312,7 @@ test "a refusal hides the third tip and its warning until she moves, even after 
 
 test "a marked tile can stay dry, so the guide only says where mud would land" with scenarios {
   with_window((edit window) => {
-    expect tiles_with(window.press("1" + up + right.repeat(3) + left), '?').has((8, 5))
+    expect tiles_with(window.press("1" + up_key + right_key.repeat(3) + left_key), '?').has((8, 5))
     guide = window.press("?")
     expect guide.contains("where mud would land if that vent alone erupted now.")
     erupting = window.press("? ")

@@ -19,12 +19,22 @@ const panel_column = 53
 // The menu's first line.
 const menu_row = 12
 
+// What the last line can say.
+pub const asking_to_quit = "Quit? Nothing is saved. Y quits, and any other key stays."
+pub const menu_keys = "↑↓ choose  Enter set out  ? guide  Q quit"
+pub const hill_keys = "←↑↓→ walk  Space wait  E stone  U undo  R restart  T tip  ? guide  Q menu"
+
 pub fn single_spaced(text: Str) -> Text { text.words().list().join(" ") }
 
 // The whole screen, without the spaces that end its rows.
 pub fn picture(screen: Str) -> Text { screen.lines().map(line => line.trim_end()).join("\n") }
 
 pub fn status(screen: Str) -> Text { screen.lines()[0] }
+
+pub fn is_on_wild_hill(screen: Str, number: Int, turn: Int) -> Bool {
+  title = status(screen)
+  title.starts_with(" Wild hill {number}  ") and title.contains("Turn {turn} ")
+}
 
 // The words just below the map, on what the vents did or on her win.
 pub fn news(screen: Str) -> Text {
@@ -39,6 +49,11 @@ pub fn remark_rows(screen: Str) -> List<Text> {
 pub fn remark(screen: Str) -> Text { single_spaced(remark_rows(screen).join(" ")) }
 
 pub fn last_line(screen: Str) -> Text { screen.lines()[last_row].trim() }
+
+// Whether the screen shows this page, with these words on its last line.
+pub fn shows(screen: Str, page: Str, bottom: Str) -> Bool {
+  screen.contains(page) and last_line(screen) == bottom
+}
 
 pub fn above_last_line(screen: Str) -> Text { screen.lines()[..last_row].join("\n") }
 

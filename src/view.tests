@@ -1,11 +1,12 @@
 import extra/tui { Key }
 import ./forecast { Mark }
-import ./helpers { drawn_keys, keys_for, solutions, wandering_keys }
+import ./helpers { drawn_keys, longest_wild, solutions, wandering_keys, wild_solution }
 import ./levels
 import ./map_view
 import ./player { Player, screen_after }
 import ./screens {
-  above_last_line, last_line, menu_entry, news, panel, picture, single_spaced, status,
+  above_last_line, asking_to_quit, last_line, menu_entry, news, panel, picture, single_spaced,
+  status,
 }
 import ./wild
 
@@ -119,12 +120,10 @@ test "a small window takes no key but Q" {
   expect player.session.has_quit()
 }
 
-const question = "Quit? Nothing is saved. Y quits, and any other key stays."
-
 test "a turn on any hill makes Q ask, even if she took it back" {
   var player = Player.new()
   keys = each("1w", "1.", "1wu", "1wr", "7.q2", "1wa", "1{solutions[0]}r")
-  expect player.press("{keys}qq").text().contains(question) and not player.session.has_quit()
+  expect player.press("{keys}qq").text().contains(asking_to_quit) and not player.session.has_quit()
 }
 
 test "nothing but a turn makes Q ask" {
@@ -134,14 +133,14 @@ test "nothing but a turn makes Q ask" {
 }
 
 test "the question takes the place of the line of keys, and of nothing else" {
-  expect screen_after("1wqq") == above_last_line(screen_after("1wq")) + "\n {question}"
+  expect screen_after("1wqq") == above_last_line(screen_after("1wq")) + "\n {asking_to_quit}"
 }
 
 test "in a small window the question is all that shows, and it wraps to fit" {
   var player = Player.new()
   _ = player.press("1w")
   player.session.resize(each((79, 24), (80, 1), (40, 2), (20, 4), (7, 10)))
-  expect single_spaced(player.press("q").text()) == question
+  expect single_spaced(player.press("q").text()) == asking_to_quit
   _ = player.press("y")
   expect player.session.has_quit()
 }
@@ -213,7 +212,7 @@ test "neither a paste nor the passing of time answers the question" {
   _ = player.press("1wqq")
   player.session.send_event(:paste("y"))
   player.session.advance(1m)
-  expect player.press("").text().contains(question) and not player.session.has_quit()
+  expect player.press("").text().contains(asking_to_quit) and not player.session.has_quit()
 }
 
 test "a small window asks for more room" {
@@ -428,8 +427,6 @@ test "Q and Escape go back from it to the menu" {
   expect player.press("").text() == screen_after("sssssss") and not player.session.has_quit()
 }
 
-fn wild_solution(number: wild.Number) -> Text { keys_for(wild.level(number).solution) }
-
 test "after a win on a wild hill, Enter opens the next, which is then the one she last opened" {
   keys = "841\r{wild_solution(41)}\r"
   expect screen_after(keys + each("", "q8\r", "q3q8\r")) == screen_after("842\r")
@@ -451,11 +448,8 @@ test "a win by standing in the mud's way counts, even under par" {
     == "@ 8. Wild hills (597)     par 79   won in 32"
 }
 
-// The wild hill with the longest par.
-const longest = 895
-
 test "the menu's lines stay in line, even for a par of three digits" {
-  menu = screen_after("8{longest}\r{wild_solution(longest)}q")
+  menu = screen_after("8{longest_wild}\r{wild_solution(longest_wild)}q")
   expect [7, 8].map(number => menu_entry(menu, number)) == [
     "                   7. The Hiccuping Hill   par 68",
     "                 @ 8. Wild hills (895)     par 111  won in 111",
@@ -463,7 +457,7 @@ test "the menu's lines stay in line, even for a par of three digits" {
 }
 
 test "nothing is cut off on a wild hill, on any turn of its solution" {
-  number = each(1, 2, 3, 5, longest, wild.count)
+  number = each(1, 2, 3, 5, longest_wild, wild.count)
   var player = Player.new()
   for key in "8{number}\rttt{wild_solution(number)}q".chars {
     expect not player.press("{key}").text().contains("…")
