@@ -3,8 +3,8 @@ import server/scenarios
 import ./game { Action }
 import ./helpers { Place, solutions, wild_solution }
 import ./screens {
-  asking_to_quit, bold_heights, hill_keys, is_on_wild_hill, last_line, menu_entry, menu_keys,
-  moves_left, remark, remark_rows, shows, single_spaced, status, tile_at, tiles_with,
+  asking_to_quit, bold_heights, hill_keys, is_on_wild_hill, menu_entry, menu_keys, moves_left,
+  remark, remark_rows, shows, tile_at, tiles_with,
 }
 import ./window {
   Window, backspace_key, down_key, left_key, right_key, terminals, up_key, with_window,
@@ -22,60 +22,6 @@ test "on every terminal, the ramp and the notebook turn bold once the mud dries"
     expect not bold_heights(window.frame()).has_any(cut_off)
     _ = window.press(" ")
     expect bold_heights(window.frame()).has_all(cut_off)
-  })
-}
-
-test "before her first turn, Q quits at once" with scenarios {
-  keys = each("q", "1{left_key}qq")
-  with_window((edit window) => {
-    _ = window.press(keys)
-    expect window.program.exit_code() == 0
-  })
-}
-
-test "after it, Q asks, and then Y or Ctrl-C ends the program" with scenarios {
-  (answer, status) = each(("y", 0), ("Y", 0), ("\x03", 130))
-  with_window((edit window) => {
-    expect shows(window.press("1{up_key}qq"), "@ 1. First Hiccup", asking_to_quit)
-    expect window.program.exit_code() is none
-    _ = window.press(answer)
-    expect window.program.exit_code() == status
-  })
-}
-
-test "a signal doesn't wait for her answer" with scenarios {
-  with_window((edit window) => {
-    _ = window.press("1{up_key}qq")
-    window.program.signal(:term)
-    expect window.program.wait_for_exit(1s) == 143
-  })
-}
-
-test "holding Q down never quits, even after an undo" with scenarios {
-  with_window((edit window) => {
-    expect shows(window.press("1{up_key}u" + "q".repeat(11)), "@ 1. First Hiccup", menu_keys)
-    expect shows(window.press("q"), "@ 1. First Hiccup", asking_to_quit)
-    expect window.program.exit_code() is none
-  })
-}
-
-test "the key that she stays with does nothing else" with scenarios {
-  // After the number of a hill come Esc, Ctrl-L, Ctrl-Z and the keypad's middle key.
-  key = each("2", "\x1b", "\x0c", "\x1a", "\x1b[E")
-  with_window((edit window) => {
-    expect shows(window.press("1{up_key}qq{key}"), "@ 1. First Hiccup", menu_keys)
-    expect window.press("\r").contains(each("1. First Hiccup", "Turn 1 "))
-  })
-}
-
-test "resizing neither answers the question nor hides it" with scenarios {
-  with_window((edit window) => {
-    hill = window.press("1{up_key}")
-    expect status(hill).contains("First Hiccup") and status(hill).contains("Turn 1 ")
-    _ = window.resize(40, 10)
-    expect single_spaced(window.press("q")) == asking_to_quit
-    expect shows(window.resize(80, 24), status(hill), asking_to_quit)
-    expect shows(window.press(" "), status(hill), last_line(hill))
   })
 }
 

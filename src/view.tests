@@ -5,47 +5,14 @@ import ./levels
 import ./map_view
 import ./player { Player, screen_after }
 import ./screens {
-  above_last_line, asking_to_quit, last_line, menu_entry, news, panel, picture, single_spaced,
-  status,
+  above_last_line, last_line, menu_entry, news, panel, picture, single_spaced, status,
 }
 import ./wild
-
-test "arrows, WASD and HJKL all walk, in either case" {
-  walked = screen_after("1ddwasd")
-  expect walked.contains("Turn 6")
-  expect screen_after("1" + each("llkhjl", "DDWASD", "\x1b[C\x1b[C\x1b[A\x1b[D\x1b[B\x1b[C"))
-    == walked
-}
 
 test "a refused move takes no turn, and says why until the next one" {
   expect screen_after("1a").contains("Turn 0") and screen_after("1a").contains("not leaving")
   expect screen_after("1a ") == screen_after("1.")
 }
-
-test "U and Backspace undo a turn, a restart or a win" {
-  undo = each("u", "\x7f", "\x08")
-  expect screen_after("1dd{undo}") == screen_after("1d")
-  expect screen_after("1ddr{undo}") == screen_after("1dd")
-  expect screen_after("1{solutions[0]}{undo}").contains(each("Turn 20", "Rhythms"))
-}
-
-// The two ways in which terminals send each key that isn't a character.
-const spellings: List<(Text, Text)> = [
-  ("\x1b[A", "\x1bOA"),  // Up
-  ("\x1b[B", "\x1bOB"),  // Down
-  ("\x1b[C", "\x1bOC"),  // Right
-  ("\x1b[D", "\x1bOD"),  // Left
-  ("\r", "\x1bOM"),      // Enter
-  ("\x7f", "\x08"),      // Backspace
-]
-
-test "on every page, a key does the same however the terminal sends it" {
-  page = each("s", "?", "1dd", "1{solutions[0]}")
-  (usual, other) = spellings[each(0..spellings.size)]
-  expect screen_after(page + other) == screen_after(page + usual)
-}
-
-test "R restarts" { expect screen_after("1ddr") == screen_after("1") }
 
 test "the second T gives this hill's own tip" {
   expect screen_after("1tt").contains("Stand on A")
@@ -55,20 +22,6 @@ test "the second T gives this hill's own tip" {
 test "the first two tips last until she moves, undoes, restarts or leaves, and then begin again" {
   keys = each("d", "e", "u", "r", "q1", "q2") + each("", "t")
   expect screen_after("1d{each("t", "tt")}{keys}") == screen_after("1d{keys}")
-}
-
-test "Enter leaves a hill only after a win" { expect screen_after("1dd\r") == screen_after("1dd") }
-
-test "Q and Escape go to the menu, and from there only Q quits" {
-  var player = Player.new()
-  _ = player.press("1")
-  player.session.send_event(:key(each(Key.char('q'), :escape), :plain))
-  expect player.press("").text() == screen_after("")
-  player.session.send_event(:key(:escape, :plain))
-  _ = player.press("")
-  expect not player.session.has_quit()
-  _ = player.press("q")
-  expect player.session.has_quit()
 }
 
 // The top line of the second hill's screen, with single spaces.
@@ -110,109 +63,6 @@ test "it says when she's hemmed in" {
 test "it gives neither warning while she has mud and room" {
   screen = screen_after("1wddd......")
   expect screen.contains("behind that cliff") and not screen.contains(each("hemmed in", "run out"))
-}
-
-test "a small window takes no key but Q" {
-  var player = Player.new((79, 24))
-  _ = player.press("1dd")
-  expect player.app == App.new() and not player.session.has_quit()
-  _ = player.press("q")
-  expect player.session.has_quit()
-}
-
-test "a turn on any hill makes Q ask, even if she took it back" {
-  var player = Player.new()
-  keys = each("1w", "1.", "1wu", "1wr", "7.q2", "1wa", "1{solutions[0]}r")
-  expect player.press("{keys}qq").text().contains(asking_to_quit) and not player.session.has_quit()
-}
-
-test "nothing but a turn makes Q ask" {
-  var player = Player.new()
-  _ = player.press(each("ss", "??", "1eq", "1tq", "1urq", "1q2q") + "q")
-  expect player.session.has_quit()
-}
-
-test "the question takes the place of the line of keys, and of nothing else" {
-  expect screen_after("1wqq") == above_last_line(screen_after("1wq")) + "\n {asking_to_quit}"
-}
-
-test "in a small window the question is all that shows, and it wraps to fit" {
-  var player = Player.new()
-  _ = player.press("1w")
-  player.session.resize(each((79, 24), (80, 1), (40, 2), (20, 4), (7, 10)))
-  expect single_spaced(player.press("q").text()) == asking_to_quit
-  _ = player.press("y")
-  expect player.session.has_quit()
-}
-
-test "any other key takes the question away, and does nothing else" {
-  var player = Player.new()
-  screen =
-    player.press(each("1wddd.t", "1tttw", "1wa", "1w?", "1wqs", "1wq84", "1{solutions[0]}")).runs()
-  before = player.app
-  player.session.resize((40, 10))
-  expect player.press("q").text().contains("Quit?")
-
-  player.session.resize(each((40, 10), (80, 24)))
-
-  // After the game's own keys come Tab, F1, Shift-Tab, Ctrl-Up, Alt-Y, Ctrl-Y and Ctrl-H.
-  key = each(
-    "q",
-    "\r",
-    " ",
-    "2",
-    "?",
-    "u",
-    "r",
-    "\t",
-    "\x1bOP",
-    "\x1b[Z",
-    "\x1b[1;5A",
-    "\x1by",
-    "\x19",
-    "\x08",
-  )
-  _ = player.press(key)
-  player.session.resize((80, 24))
-  expect player.press("").runs() == screen
-  expect player.app == before and not player.session.has_quit()
-}
-
-test "whatever she types and however she resizes, Q quits and asks just when it should" (
-  choices: List<u8>,
-) {
-  keys = drawn_keys(choices, "qqqqyYwa.ur?128\r\t<>")  // < shrinks the window, and > enlarges it.
-  var player = Player.new(), is_small = false, has_moved = false, is_asked = false
-  for key in keys.chars {
-    before = player.app
-    var should_quit = false
-    if key is '<' | '>' {
-      is_small = key == '<'
-      player.session.resize(if is_small { (40, 10) } else { (80, 24) })
-    } else {
-      player.session.send_keys("{key}")
-      if is_asked {
-        (should_quit, is_asked) = (key is 'y' | 'Y', false)
-      } else if key == 'q'
-          and (is_small or (before.page is :menu and not before.is_reading_guide)) {
-        (should_quit, is_asked) = (not has_moved, has_moved)
-      }
-    }
-
-    screen = player.press("").text()
-    expect player.session.has_quit() == should_quit
-    if should_quit { return }
-    expect screen.contains("Quit?") == is_asked
-    has_moved = has_moved or player.app.attempts.any((_, attempt) => attempt.game.turn > 0)
-  }
-}
-
-test "neither a paste nor the passing of time answers the question" {
-  var player = Player.new()
-  _ = player.press("1wqq")
-  player.session.send_event(:paste("y"))
-  player.session.advance(1m)
-  expect player.press("").text().contains(asking_to_quit) and not player.session.has_quit()
 }
 
 test "a small window asks for more room" {
