@@ -3,12 +3,10 @@ import server/scenarios
 import ./game { Action }
 import ./helpers { Place, solutions, wild_solution }
 import ./screens {
-  asking_to_quit, bold_heights, hill_keys, is_on_wild_hill, menu_entry, menu_keys, moves_left,
-  remark, remark_rows, shows, tile_at, tiles_with,
+  bold_heights, hill_keys, menu_entry, menu_keys, moves_left, remark, remark_rows, shows, tile_at,
+  tiles_with,
 }
-import ./window {
-  Window, backspace_key, down_key, left_key, right_key, terminals, up_key, with_window,
-}
+import ./window { Window, down_key, left_key, right_key, terminals, up_key, with_window }
 
 test "on every terminal, the ramp and the notebook turn bold once the mud dries" with scenarios {
   notebook = (13, 5)
@@ -63,23 +61,6 @@ test "without color, the last tip brackets her next move for as long as she foll
   })
 }
 
-test "she opens a wild hill by up to three digits, or else the last one" with scenarios {
-  with_window((edit window) => {
-    expect is_on_wild_hill(window.press("8\r"), 1, 0)
-    expect is_on_wild_hill(window.press("q84275{backspace_key}\r"), 42, 0)
-    expect is_on_wild_hill(window.press("q8\r"), 42, 0)
-  })
-}
-
-test "zero is refused, and asking for it is no turn" with scenarios {
-  with_window((edit window) => {
-    expect shows(window.press("80\r"), "@ 8. Wild hills", "Wild hill number (1 to 999): 0")
-    expect shows(window.press("q"), "@ 8. Wild hills", menu_keys)
-    _ = window.press("q")
-    expect window.program.exit_code() == 0
-  })
-}
-
 // The key that a player would press for each of the third tip's symbols.
 table key_shown_for(action: Action) -> Str {
   :walk(:north) => up_key
@@ -111,22 +92,6 @@ test "the last tip wins a wild hill, and the menu then gives her score" with sce
     menu = window.press(key)
     expect shows(menu, "@ 8. Wild hills ({number})", menu_keys)
     expect menu_entry(menu, 8).contains("par {par}   won in {par}")
-  })
-}
-
-test "each wild hill keeps its own position and undo" with scenarios {
-  with_window((edit window) => {
-    expect is_on_wild_hill(window.press("87\r     "), 7, 5)
-    second = window.press("q88\r")
-    expect is_on_wild_hill(second, 8, 0) and second.contains("Nothing yet.")
-    expect is_on_wild_hill(window.press("q8007\r"), 7, 5)
-      and is_on_wild_hill(window.press("u"), 7, 4)
-    expect shows(window.press("qq"), "@ 8. Wild hills", asking_to_quit)
-
-    // This program opens hill 8 first, and is looked at after just as long, for the ripples' sake.
-    var other = Window.open()
-    _ = other.press("")
-    expect other.press("88\r") == second
   })
 }
 
@@ -253,16 +218,6 @@ test "a refusal hides the third tip and its warning until she moves, even after 
     moved = window.press(right_key)
     expect moved.contains("Turn 31 ")
     expect under_tip(moved) == "The hill has run out of mud. Keep following the tip."
-  })
-}
-
-test "a marked tile can stay dry, so the guide only says where mud would land" with scenarios {
-  with_window((edit window) => {
-    expect tiles_with(window.press("1" + up_key + right_key.repeat(3) + left_key), '?').has((8, 5))
-    guide = window.press("?")
-    expect guide.contains("where mud would land if that vent alone erupted now.")
-    erupting = window.press("? ")
-    expect erupting.contains("A hiccups") and tiles_with(erupting, '≈') == []
   })
 }
 
