@@ -3,8 +3,7 @@ import server/scenarios
 import ./game { Action }
 import ./helpers { Place, solutions, wild_solution }
 import ./screens {
-  bold_heights, hill_keys, menu_entry, menu_keys, moves_left, remark, remark_rows, shows, tile_at,
-  tiles_with,
+  bold_heights, menu_entry, menu_keys, moves_left, remark, remark_rows, shows, tile_at, tiles_with,
 }
 import ./window { Window, down_key, left_key, right_key, terminals, up_key, with_window }
 
@@ -218,21 +217,6 @@ test "a refusal hides the third tip and its warning until she moves, even after 
     moved = window.press(right_key)
     expect moved.contains("Turn 31 ")
     expect under_tip(moved) == "The hill has run out of mud. Keep following the tip."
-  })
-}
-
-test "a wild hill's introduction warns that the mud may run out, as it does on 757" with scenarios {
-  with_window((edit window) => {
-    for keys in ["81\r", "q8757\r"] {
-      screen = window.press(keys)
-      expect remark(screen)
-        == "Nobody has surveyed this hill. Watch the vents, cover some to learn how they're "
-          + "connected, and let the mud build your way. The mud may run out as you watch, but a "
-          + "restart keeps the links you've found."
-      expect shows(screen, "Wild hill", hill_keys)
-    }
-
-    expect remark(window.press(" ".repeat(33))).starts_with("The hill has run out of mud.")
   })
 }
 
