@@ -1,8 +1,11 @@
+import server/scenarios
 import ./chamber { Plumbing, Vent }
 import ./helpers { strip_game, yard_after }
 import ./hill { Hill }
 import ./layout { Layout }
 import ./levels
+import ./screens { bold_heights, tile_at }
+import ./window { right_key, terminals, up_key, with_window }
 
 // The part of the yard in which things happen.
 fn corner(game: Game) -> Text {
@@ -104,6 +107,21 @@ test "both digits of a height are bold, or neither" {
   draw_height(edit frame, Spot { column: 0, row: 0 }, Tile { rock: 9, mud: 3 }, is_reachable)
   digits = frame.runs()[1].flat_map(cells_of).filter(cell => cell.symbol.is_digit())
   expect digits.map(digit => digit.is_bold) == [is_reachable, is_reachable]
+}
+
+test "on every terminal, the ramp and the notebook turn bold once the mud dries" with scenarios {
+  notebook = (13, 5)
+  cut_off = Set.of([(8, 3), (7, 4), (8, 4), (8, 5), notebook])
+  with_window(each(terminals), (edit window) => {
+    _ = window.press("1")
+    at_first = bold_heights(window.frame())
+    expect at_first.size == 48 and not at_first.has(notebook)
+
+    expect window.press(up_key + right_key.repeat(3) + " ".repeat(8)).contains("Turn 12")
+    expect not bold_heights(window.frame()).has_any(cut_off)
+    _ = window.press(" ")
+    expect bold_heights(window.frame()).has_all(cut_off)
+  })
 }
 
 fn Picture.check_tile(self, spot: Spot, game: Game, is_reachable: Bool) {
@@ -220,4 +238,11 @@ test "a tile shows ≈ just when it's wet, and all else that's on it too" {
   expect (shown.contains("▌") or shown.contains("▙")) == has_west
   expect (shown.contains("▂") or shown.contains("▙")) == has_south
   for _, mark in marks { expect shown.contains(mark_symbol(mark)) }
+}
+
+test "on every terminal, a vent between two cliffs shows ≈ until it's dry" with scenarios {
+  with_window(each(terminals), (edit window) => {
+    expect tile_at(window.press("8282\r" + " ".repeat(6)), (4, 6)) == "▌·C3▙▂≈▂".char_list()
+    expect tile_at(window.press("  "), (4, 6)) == "▌·C3▙▂▂▂".char_list()
+  })
 }

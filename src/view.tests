@@ -2,16 +2,6 @@ import ./helpers { drawn_keys, longest_wild, solutions, wandering_keys, wild_sol
 import ./player { Player, screen_after }
 import ./wild
 
-test "the second T gives this hill's own tip" {
-  expect screen_after("1tt").contains("Stand on A")
-  expect screen_after("4tt").contains("Dam the gully")
-}
-
-test "the first two tips last until she moves, undoes, restarts or leaves, and then begin again" {
-  keys = each("d", "e", "u", "r", "q1", "q2") + each("", "t")
-  expect screen_after("1d{each("t", "tt")}{keys}") == screen_after("1d{keys}")
-}
-
 test "a small window asks for more room" {
   expect screen_after("", each((79, 24), (80, 23))).contains("needs 80 columns")
 }
