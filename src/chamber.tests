@@ -33,7 +33,7 @@ test "a cap at the last moment still gives the next vent a turn to bubble" {
   expect rhythm([[], [], [easy], [easy]]) == ". e em M"
 }
 
-test "so does uncovering an easier vent at the last moment" {
+test "an easier vent that's uncovered at the last moment still gets a turn to bubble" {
   expect rhythm([[easy], [easy], [], []]) == ". m me E"
 }
 

@@ -29,20 +29,20 @@ test "until she knows how much a vent gives, only its first unit is marked" {
   expect first_hill_after("wddd") == [(8, 5)]
 }
 
-test "seeing another vent erupt doesn't tell her, since she can't know that they're connected" {
+test "another vent's eruption doesn't tell her a vent's amount, as they might not be connected" {
   expect first_hill_after(".....wddd") == [(8, 5)]
 }
 
-test "its own eruption does, and that outlasts an undo and a restart" {
+test "a vent's own eruption tells her its amount, and that outlasts an undo and a restart" {
   expect first_hill_after("wddd." + each("u", "rwddd")) == first_pile
 }
 
-test "so does a knock" {
+test "a knock tells her a vent's amount, and that outlasts a restart" {
   // She's standing on B when A erupts for the second time.
   expect first_hill_after("sddddddd..rwddd") == first_pile
 }
 
-test "so does the notebook" {
+test "the notebook tells her every vent's amount" {
   expect attempt_after(strip_game("1@ 1! 1A 1B", "AB"), "d").forecast.measured == Set.of(['A', 'B'])
 }
 

@@ -36,16 +36,16 @@ test "a refused move takes no turn, and says why until the next one" {
   expect screen_after("1a ") == screen_after("1.")
 }
 
-test "it says when the mud has run out" {
+test "the screen warns her when the mud has run out" {
   expect screen_after("1wddd" + ".".repeat(60)).contains("run out of mud")
 }
 
-test "it says when she's hemmed in" {
+test "the screen warns her when she's hemmed in" {
   // She caps B, dams the gully herself, and the mud piles up around her.
   expect screen_after("4dsedsdeawwwwwdddddsa" + ".".repeat(12)).contains("hemmed in")
 }
 
-test "it gives neither warning while she has mud and room" {
+test "no warning shows while she has mud and room" {
   screen = screen_after("1wddd......")
   expect screen.contains("behind that cliff") and not screen.contains(each("hemmed in", "run out"))
 }

@@ -26,7 +26,11 @@ test "every hill agrees with the model, on its solution" {
   model.check_against_model(level.start(), level.solution)
 }
 
-test "and after straying from it" (choice: u8, followed: u8, strayed: List<Action>) {
+test "every hill agrees with the model after she strays from its solution" (
+  choice: u8,
+  followed: u8,
+  strayed: List<Action>,
+) {
   level = all[choice % all.size]
   model.check_against_model(level.start(), level.solution.first_items(followed) + strayed)
 }

@@ -23,7 +23,7 @@ test "while she stands on A, B bubbles below a cliff" {
     """
 }
 
-test "then its mud flows north, and the cliff is gone" {
+test "when B erupts below a cliff, its mud flows north, and the cliff is gone" {
   expect corner(yard_after("d..")) == """
      ● 1╭──╮   1≈≈≈2   3
         ╰──╯    ≈≈≈≈
@@ -40,7 +40,7 @@ test "a vent doesn't hide a height of two digits" {
   expect frame.text().contains("12") and frame.text().contains("A")
 }
 
-test "nor does a mark, whether the height has one digit or two" {
+test "a mark doesn't hide a height, whether that has one digit or two" {
   (mark, symbol) = each((Mark.whole, '×'), (:partial, '?'))
   (mud, expected) = each((Size(0), " ·A9/   {symbol}"), (1, " ·A{symbol}/  10"))
   var frame = Frame.new((4, 2))

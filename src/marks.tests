@@ -44,7 +44,7 @@ test "covering a bubbling vent moves the marks to the next" with scenarios {
   })
 }
 
-test "water is marked too" with scenarios {
+test "water is marked where mud would land in it" with scenarios {
   with_window((edit window) => {
     expect marked(window.press("2" + solutions[1][..23]))
       == [(7, 4), (8, 4), (9, 4), (10, 5), (9, 6)]

@@ -47,12 +47,12 @@ test "the question about a number takes the place of the line of keys, and of no
   expect screen_after("").contains("  8. Wild hills")
 }
 
-test "at that question, other plain keys do nothing" {
+test "the question about a number ignores the plain keys that it has no use for" {
   key = each("?", " ", "w", "s", "u", "t", "y", "-", ".", "٣", "\t", "\x1b[A", "\x1b[3~")
   expect screen_after("84{key}") == screen_after("84")
 }
 
-test "Q and Escape go back from it to the menu" {
+test "Q and Escape go back to the menu from the question about a number" {
   var player = Player.new()
   _ = player.press("84")
   player.session.send_event(:key(each(Key.char('q'), :char('Q'), :escape), :plain))
@@ -67,7 +67,7 @@ test "she opens a wild hill by up to three digits, or else the last one" with sc
   })
 }
 
-test "zero is refused, and asking for it is no turn" with scenarios {
+test "wild hill zero is refused, and asking for it is no turn" with scenarios {
   with_window((edit window) => {
     expect shows(window.press("80\r"), "@ 8. Wild hills", "Wild hill number (1 to 999): 0")
     expect shows(window.press("q"), "@ 8. Wild hills", menu_keys)

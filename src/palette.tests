@@ -64,7 +64,7 @@ fn stairs(rock: ground.RockLevel, wet_turns: Size) -> Game {
   })
 }
 
-test "nor on rock or mud of any height, wet or dry, within her reach or not" {
+test "no terminal hides anything on rock or mud of any height, wet or dry, in reach or not" {
   var frame = Frame.new((map_view.width, map_view.height))
   mark = each(Mark.all)
   marks = each(Map<Spot, Mark>(), Map.of(grid.spots, spot => (spot, mark)))

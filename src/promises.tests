@@ -69,12 +69,15 @@ const warned_on_the_way: List<(HillId, u8)> = [
   (:wild(757), 33),
 ]
 
-test "that holds if she then follows it to the end" {
+test "a warning on the tip's way tells her to keep following it, until she wins" {
   (hill, _) = warned_on_the_way[each(0..warned_on_the_way.size)]
   Outing { hill, followed: 255, strayed: [] }.check_each_screen(check_tip)
 }
 
-test "and if she then strays" (choice: u8, strayed: List<u8>) {
+test "after a warning on the tip's way, she's told to keep following it only while she does" (
+  choice: u8,
+  strayed: List<u8>,
+) {
   (hill, followed) = warned_on_the_way[choice % warned_on_the_way.size]
   Outing { hill, followed, strayed }.check_each_screen(check_tip)
 }

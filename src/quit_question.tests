@@ -26,7 +26,7 @@ test "a turn on any hill makes Q ask, even if she took it back" {
   expect player.press("{keys}qq").text().contains(asking_to_quit) and not player.session.has_quit()
 }
 
-test "after it, Q asks, and then Y or Ctrl-C ends the program" with scenarios {
+test "after her first turn, Q asks, and then Y or Ctrl-C ends the program" with scenarios {
   (answer, status) = each(("y", 0), ("Y", 0), ("\x03", 130))
   with_window((edit window) => {
     expect shows(window.press("1{up_key}qq"), "@ 1. First Hiccup", asking_to_quit)
@@ -52,7 +52,7 @@ test "holding Q down never quits, even after an undo" with scenarios {
   })
 }
 
-test "any other key takes the question away, and does nothing else" {
+test "any key but Y or Ctrl-C takes the quit question away, and does nothing else" {
   var player = Player.new()
   screen =
     player.press(each("1wddd.t", "1tttw", "1wa", "1w?", "1wqs", "1wq84", "1{solutions[0]}")).runs()

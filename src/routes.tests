@@ -11,7 +11,7 @@ test "the quickest route has to be within the limit, and short of any cliff" {
   expect keys_to(game, 3, 0, 2) is none and keys_to(game, 4, 0) is none
 }
 
-test "it walks up to a wet ramp, and waits there for it to dry" {
+test "the quickest route walks up to a wet ramp, and waits there for it to dry" {
   game = yard_after("d..")
   route = try quickest(game, game.notebook, 99)
   expect keys_for(route) == "d..dd"

@@ -101,7 +101,7 @@ test "no screen on the way to a win depends on plumbing that hasn't shown itself
   expect compare_screens(number, twin, opening + solutions[number]) >= opening.size
 }
 
-test "nor does any screen after she strays" (
+test "no screen after she strays depends on plumbing that hasn't shown itself" (
   number: app.LevelIndex,
   choice: u8,
   followed: u8,

@@ -18,7 +18,7 @@ fn crossing(game: Game, vents: Str, from: Spot, to: Spot) -> Crossing {
   }
 }
 
-test "it matches par on the first hill, and finds nothing in fewer turns" {
+test "the solver matches par on the first hill, and finds nothing in fewer turns" {
   game = levels.all[0].start()
   ramp = crossing(game, "AB", game.geologist, game.notebook)
   solution = try solve(game, [ramp], 120)
@@ -27,7 +27,7 @@ test "it matches par on the first hill, and finds nothing in fewer turns" {
   expect solve(game, [ramp], 20) is none
 }
 
-test "on the third hill, it finds that the far ramp has to be built from the near bank" {
+test "on the third hill, the solver finds that the far ramp has to be built from the near bank" {
   game = levels.all[2].start()
   far_bank = Spot { column: 8, row: 4 }
   crossings = [

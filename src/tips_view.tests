@@ -45,7 +45,7 @@ test "T does nothing after a win" {
   expect screen_after("1{solutions[0]}ttt{keys}") == screen_after("1{solutions[0]}{keys}")
 }
 
-test "the last tip has a character for each turn, and at most 60 to a row" {
+test "the third tip has a character for each turn, and at most 60 to a row" {
   expect remark_rows(screen_after("7ttt..dse")) == [
     "Tip 3 of 3: ..→↓E[↑]↑↑E→↓↓↓↓↓......↑↑↑↑↑←E→→→→→E↓↓↓E↓↓↓←.↑↑→→E↑↑↑→→↓→↑→→↓.",
     "↓←←↓↓↓→→",
@@ -66,7 +66,7 @@ test "the third tip's brackets follow her through every turn of every solution" 
   }
 }
 
-test "without color, the last tip brackets her next move for as long as she follows it"
+test "without color, the third tip brackets her next move for as long as she follows it"
     with scenarios {
   with_window("NO_COLOR=1", (edit window) => {
     expect remark(window.press("1ttt")) == "Tip 3 of 3: [↑]→→→......→→→→↓→→→→→↓"
@@ -98,7 +98,7 @@ table key_shown_for(action: Action) -> Str {
   :stone        => "E"
 }
 
-// Reads the last tip off the screen, plays it, and returns its length.
+// Reads the third tip off the screen, plays it, and returns its length.
 fn Window.follow_tip(edit self) -> Size {
   tip = remark(@press("ttt"))
   expect tip.starts_with("Tip 3 of 3: [")
@@ -111,7 +111,7 @@ fn Window.follow_tip(edit self) -> Size {
   moves.size
 }
 
-test "the last tip wins a wild hill, and the menu then gives her score" with scenarios {
+test "the third tip wins a wild hill, and the menu then gives her score" with scenarios {
   (number, key) = each((42, "q"), (999, "\r"))
   with_window((edit window) => {
     _ = window.press("8{number}\r")
@@ -122,14 +122,14 @@ test "the last tip wins a wild hill, and the menu then gives her score" with sce
   })
 }
 
-test "the last tip goes when she presses T, wins or leaves" {
+test "the third tip goes when she presses T, wins or leaves" {
   keys = each("q1", "q2", "q2q1", "{solutions[0]}u", "{solutions[0]}r", "{solutions[0]}\r")
   expect screen_after("1ttt{keys}") == screen_after("1{keys}")
   expect screen_after("1tttw{each("", "a")}t") == screen_after("1w")
   expect screen_after("1tttwtt") == screen_after("1wt")
 }
 
-test "a refusal takes the last tip's place until her next move" {
+test "a refusal takes the third tip's place until her next move" {
   expect screen_after("1tttwa") == screen_after("1wa")
   key = each("d", "u", "r")
   expect screen_after("1tttwa{key}") == screen_after("1tttw{key}")
@@ -165,7 +165,8 @@ test "if the mud runs out, she's told to keep following the tip, unless she stra
   })
 }
 
-test "so she is if she's hemmed in, until she puts the tip away" with scenarios {
+test "if she's hemmed in, she's told to keep following the tip, until she puts it away"
+    with scenarios {
   with_window((edit window) => {
     expect under_tip(window.press("8516\rttt" + wild_solution(516)[..10]))
       == "You're hemmed in. Keep following the tip."
@@ -174,7 +175,7 @@ test "so she is if she's hemmed in, until she puts the tip away" with scenarios 
   })
 }
 
-test "the last tip doesn't hide a warning, even when it takes two rows" {
+test "the third tip doesn't hide a warning, even when it takes two rows" {
   var hills = copy levels.all
   hills[6].deep_mud = 0
   expect remark_rows(screen_after("7tttd", hills: hills))[2] == "The hill has run out of mud."
@@ -182,7 +183,7 @@ test "the last tip doesn't hide a warning, even when it takes two rows" {
     == "You're hemmed in."
 }
 
-test "nor that she should keep following it" {
+test "she's told to keep following the third tip, even when it takes two rows" {
   // Once The Leak has run out of mud, waiting only makes its solution longer.
   var hills = copy levels.all
   solution = hills[5].solution

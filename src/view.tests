@@ -30,15 +30,15 @@ test "everything fits on 80 by 24, on every turn of every solution" {
   }
 }
 
-test "no keys can break the screen" (number: app.LevelIndex, choices: List<u8>) {
-  typed = drawn_keys(choices, wandering_keys)
-  expect not screen_after("{number + 1}{typed}").contains("…")
-}
-
 test "nothing is cut off on a wild hill, on any turn of its solution" {
   number = each(1, 2, 3, 5, longest_wild, wild.count)
   var player = Player.new()
   for key in "8{number}\rttt{wild_solution(number)}q".chars {
     expect not player.press("{key}").text().contains("…")
   }
+}
+
+test "no keys can break the screen" (number: app.LevelIndex, choices: List<u8>) {
+  typed = drawn_keys(choices, wandering_keys)
+  expect not screen_after("{number + 1}{typed}").contains("…")
 }
