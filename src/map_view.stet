@@ -1,5 +1,6 @@
-// Draws a hill from above. A tile's upper row has whatever stands there, and then its height. The
-// lower row has its texture. Cliffs are drawn along its west and south edges.
+// Draws a hill from above. A tile has a texture, and cliffs along its west and south edges. Over
+// those go whatever stands there, its height of one or two digits, an arrow where mud has just run,
+// a mark where mud would land, and a ≈ if it's wet. `Slot` says which cells each of them gets.
 import extra/tui { Color, Frame, Style }
 import ./forecast { Mark, Marks }
 import ./game { Game }
@@ -12,6 +13,30 @@ const tile_width = 4
 const tile_height = 2
 pub const width = grid.columns * tile_width
 pub const height = grid.rows * tile_height
+
+// A cell of a tile, as the number of cells across and down from its upper left.
+type Offset = (Int, Int)
+
+// No two slots share a cell, so none hides another, whatever the order of drawing. They only cover
+// texture and cliffs, and they leave the lower left cell free, which shows either cliff or both.
+//
+//     with one digit    with two
+//        . O O H        W O O M
+//        . A W M        . A H H
+//
+// The occupant is a vent's mouth and name, or the notebook. A stone takes the first of those two
+// cells, and so does she, on top of all else.
+table Slot | with_one_digit: Offset | with_two_digits: Offset {
+  occupant | (1, 0)                 | (1, 0)
+  height   | (3, 0)                 | (2, 1)
+  arrow    | (1, 1)                 | (1, 1)
+  wetness  | (2, 1)                 | (0, 0)
+  mark     | (3, 1)                 | (3, 0)
+}
+
+fn Slot.on(self, tile: Tile) -> Offset {
+  if tile.height() < 10 { @with_one_digit } else { @with_two_digits }
+}
 
 const bubbles = ["°", "o", "O", "o"]
 const ripples = ["~   ", " ~  ", "  ~ ", " ~  "]
@@ -34,16 +59,10 @@ pub fn draw(edit frame: Frame, game: Game, marks: Marks, beat: Size) {
 
   for flow in game.hill.flows { draw_flow(edit frame, flow, terrain) }
   for spot, mark in marks { draw_mark(edit frame, spot, terrain.at(spot), mark) }
-  for sighting in notes.sightings(game) { draw_vent(edit frame, sighting, beat) }
-  for stone in game.stones {
-    put(edit frame, stone, (1, 0), "●", palette.badge(palette.chalk))
-  }
-
-  put(edit frame, game.notebook, (1, 0), "≡≡", palette.badge(palette.gold))
-  put(edit frame, game.geologist, (1, 0), "@", palette.badge(palette.sky))
+  draw_occupants(edit frame, game, beat)
 }
 
-fn put(edit frame: Frame, spot: Spot, offset: (Int, Int), text: Str, style: Style) {
+fn put(edit frame: Frame, spot: Spot, offset: Offset, text: Str, style: Style) {
   frame.put(spot.column * tile_width + offset.0, spot.row * tile_height + offset.1, text, style)
 }
 
@@ -85,10 +104,8 @@ fn draw_height(edit frame: Frame, spot: Spot, tile: Tile, is_reachable: Bool) {
     palette.gold
   }
 
-  // Two digits go on the lower row, where a vent's name can't hide one of them.
-  offset = if has_two_digits(tile) { (2, 1) } else { (3, 0) }
   style = Style { ..style_on(tile, color), bold: is_reachable }
-  put(edit frame, spot, offset, "{tile.height()}", style)
+  put(edit frame, spot, Slot.height.on(tile), "{tile.height()}", style)
 }
 
 pub table mark_symbol(mark: Mark) -> Str {
@@ -96,13 +113,9 @@ pub table mark_symbol(mark: Mark) -> Str {
   :partial => "?"
 }
 
-// A mark takes whichever corner on the right the height leaves free.
 fn draw_mark(edit frame: Frame, spot: Spot, tile: Tile, mark: Mark) {
-  offset = if has_two_digits(tile) { (3, 0) } else { (3, 1) }
-  put(edit frame, spot, offset, mark_symbol(mark), palette.badge(palette.ember))
+  put(edit frame, spot, Slot.mark.on(tile), mark_symbol(mark), palette.badge(palette.ember))
 }
-
-fn has_two_digits(tile: Tile) -> Bool { tile.height() >= 10 }
 
 fn is_land(tile: Tile) -> Bool { tile.height() > ground.water_level }
 
@@ -121,12 +134,10 @@ fn draw_cliffs(edit frame: Frame, spot: Spot, terrain: Ground) {
   }
 }
 
-// Cliffs and what's drawn later can hide all of a tile's texture. So wet mud takes back one cell,
-// which only part of a cliff's line could want.
+// Cliffs and the other slots can hide all of a tile's texture, so wet mud has a slot of its own.
 fn draw_wetness(edit frame: Frame, spot: Spot, tile: Tile) {
   if tile.surface() is not :wet_mud { return }
-  offset = if has_two_digits(tile) { (0, 0) } else { (2, 1) }
-  put(edit frame, spot, offset, "≈", style_on(tile, palette.ember))
+  put(edit frame, spot, Slot.wetness.on(tile), "≈", style_on(tile, palette.ember))
 }
 
 pub table arrow(direction: Direction) -> Str {
@@ -139,16 +150,30 @@ pub table arrow(direction: Direction) -> Str {
 fn draw_flow(edit frame: Frame, flow: Flow, terrain: Ground) {
   course = flow.passed + [flow.end]
   for i, spot in flow.passed {
-    style = Style { ..style_on(terrain.at(spot), palette.gold), bold: true }
+    tile = terrain.at(spot)
+    style = Style { ..style_on(tile, palette.gold), bold: true }
     for direction in Direction.all {
       if spot.toward(direction) == course[i + 1] {
-        put(edit frame, spot, (1, 1), arrow(direction), style)
+        put(edit frame, spot, Slot.arrow.on(tile), arrow(direction), style)
       }
     }
   }
 }
 
-fn draw_vent(edit frame: Frame, vent: Sighting, beat: Size) {
+// These share a slot, so the order decides which shows.
+fn draw_occupants(edit frame: Frame, game: Game, beat: Size) {
+  terrain = game.hill.ground
+  for vent in notes.sightings(game) { draw_vent(edit frame, vent, terrain.at(vent.spot), beat) }
+  for stone in game.stones { draw_badge(edit frame, stone, terrain, "●", palette.chalk) }
+  draw_badge(edit frame, game.notebook, terrain, "≡≡", palette.gold)
+  draw_badge(edit frame, game.geologist, terrain, "@", palette.sky)
+}
+
+fn draw_badge(edit frame: Frame, spot: Spot, terrain: Ground, symbol: Str, color: Color) {
+  put(edit frame, spot, Slot.occupant.on(terrain.at(spot)), symbol, palette.badge(color))
+}
+
+fn draw_vent(edit frame: Frame, vent: Sighting, tile: Tile, beat: Size) {
   mouth = match vent.sign {
     :bubbling => bubbles[beat % bubbles.size]
     :erupting => "▲"
@@ -161,5 +186,5 @@ fn draw_vent(edit frame: Frame, vent: Sighting, beat: Size) {
     palette.badge(palette.of_sign(vent.sign))
   }
 
-  put(edit frame, vent.spot, (1, 0), "{mouth}{vent.name}", style)
+  put(edit frame, vent.spot, Slot.occupant.on(tile), "{mouth}{vent.name}", style)
 }

@@ -34,9 +34,9 @@ test "when B erupts below a cliff, its mud flows north, and the cliff is gone" {
 
 test "a vent doesn't hide a height of two digits" {
   var frame = Frame.new((4, 2))
-  spot = Spot { column: 0, row: 0 }
-  draw_height(edit frame, spot, Tile { rock: 9, mud: 3 }, true)
-  draw_vent(edit frame, Sighting { name: 'A', spot, sign: :quiet }, 0)
+  (spot, tile) = (Spot { column: 0, row: 0 }, Tile { rock: 9, mud: 3 })
+  draw_height(edit frame, spot, tile, true)
+  draw_vent(edit frame, Sighting { name: 'A', spot, sign: :quiet }, tile, 0)
   expect frame.text().contains("12") and frame.text().contains("A")
 }
 
@@ -47,7 +47,7 @@ test "a mark doesn't hide a height, whether that has one digit or two" {
   (spot, tile) = (Spot { column: 0, row: 0 }, Tile { rock: 9, mud })
   draw_height(edit frame, spot, tile, true)
   draw_mark(edit frame, spot, tile, mark)
-  draw_vent(edit frame, Sighting { name: 'A', spot, sign: :quiet }, 0)
+  draw_vent(edit frame, Sighting { name: 'A', spot, sign: :quiet }, tile, 0)
   expect frame.text().lines().join("/") == expected
 }
 
