@@ -1,5 +1,5 @@
 // A player's time on one hill: the game so far, the notes on it, and the way back.
-import ./forecast { Forecast, Marks }
+import ./forecast { KnownAmounts, Marks }
 import ./game { Action, Game }
 import ./links { Links }
 import ./notes { Rhythms }
@@ -10,7 +10,7 @@ pub type Attempt {
   pub readonly rhythms: Rhythms,
   // The plumbing never changes, so what she has learned outlasts an undo or a restart.
   pub readonly links: Links,
-  pub readonly forecast: Forecast,
+  pub readonly known_amounts: KnownAmounts,
   pub readonly fewest_turns: Size? = none,
   // Undo replays these from the start, which is far smaller than keeping every turn's game.
   pub readonly actions: List<Action> = [],
@@ -30,11 +30,11 @@ pub fn Attempt.new(start: Game) -> Attempt {
     game: start,
     rhythms: Rhythms.new(start),
     links: Links.new(),
-    forecast: Forecast.new(),
+    known_amounts: KnownAmounts.new(),
   }
 }
 
-pub fn Attempt.marks(self) -> Marks { @forecast.marks(@game) }
+pub fn Attempt.marks(self) -> Marks { forecast.marks(@known_amounts, @game) }
 
 // Whether her turns so far are the first of this solution's.
 pub fn Attempt.is_following(self, solution: [Action]) -> Bool {
@@ -52,7 +52,7 @@ pub fn Attempt.play(edit self, action: Action) {
   @actions.push(action)
   @rhythms.observe(@game)
   @links.observe(@game)
-  @forecast.observe(@game)
+  @known_amounts.observe(@game)
   if @game.is_won() {
     @fewest_turns = min(@game.turn, @fewest_turns else @game.turn)
   }

@@ -9,31 +9,31 @@ import ./notes
 pub type Mark = whole | partial
 pub type Marks = Map<Spot, Mark>
 
-// `measured` names the vents for which she has been told how much comes out.
-pub type Forecast { measured: Set<Char> }
+// The vents for which she has been told how much comes out.
+pub type KnownAmounts { vents: Set<Char> }
 
-pub fn Forecast.new() -> Forecast { Forecast { measured: Set() } }
+pub fn KnownAmounts.new() -> KnownAmounts { KnownAmounts { vents: Set() } }
 
 // An eruption gives the amount for its own vent and those that knock. The notebook gives them all.
-pub fn Forecast.observe(edit self, game: Game) {
+pub fn KnownAmounts.observe(edit self, game: Game) {
   claim every name: Char {
-    @measured.has(name)
-      == ((old @measured).has(name) or any vent in notes.sightings(game) {
+    @vents.has(name)
+      == ((old @vents).has(name) or any vent in notes.sightings(game) {
         vent.name == name and (vent.sign is :erupting | :knocking or game.is_won())
       })
   }
 
   for vent in notes.sightings(game) {
-    if vent.sign is :erupting | :knocking or game.is_won() { @measured.add(vent.name) }
+    if vent.sign is :erupting | :knocking or game.is_won() { @vents.add(vent.name) }
   }
 }
 
 // The spots that the map marks, and how.
-pub fn Forecast.marks(self, game: Game) -> Marks {
+pub fn marks(known: KnownAmounts, game: Game) -> Marks {
   claim every spot: Spot {
     result.has(spot)
       == (not game.is_won() and any chamber in game.hill.chambers {
-        any vent in chamber.bubbling { @expects_mud_at(spot, vent, chamber, game) }
+        any vent in chamber.bubbling { expects_mud_at(known, spot, vent, chamber, game) }
       })
   }
 
@@ -41,7 +41,7 @@ pub fn Forecast.marks(self, game: Game) -> Marks {
   claim every spot: Spot {
     (result.get(spot) == :partial)
       == (not game.is_won() and any chamber in game.hill.chambers {
-        any vent in chamber.bubbling { @marks_partly(spot, vent, chamber, game) }
+        any vent in chamber.bubbling { marks_partly(known, spot, vent, chamber, game) }
       })
   }
 
@@ -54,29 +54,30 @@ pub fn Forecast.marks(self, game: Game) -> Marks {
     }
   }
 
-  var marks: Marks = Map()
-  if game.is_won() { return marks }
+  var marked: Marks = Map()
+  if game.is_won() { return marked }
   for chamber in game.hill.chambers {
-    spec earlier = marks
+    spec earlier = marked
     for j, vent in chamber.bubbling {
       invariant every spot: Spot {
-        (marks.get(spot) == :partial)
+        (marked.get(spot) == :partial)
           == (earlier.get(spot) == :partial
-            or any done in chamber.bubbling[..j] { @marks_partly(spot, done, chamber, game) })
+            or any done in chamber.bubbling[..j] { marks_partly(known, spot, done, chamber, game) })
       }
 
       invariant every spot: Spot {
-        marks.has(spot)
-          == (earlier.has(spot)
-            or any done in chamber.bubbling[..j] { @expects_mud_at(spot, done, chamber, game) })
+        marked.has(spot)
+          == (earlier.has(spot) or any done in chamber.bubbling[..j] {
+            expects_mud_at(known, spot, done, chamber, game)
+          })
       }
 
-      mark = if @measured.has(vent.name) { Mark.whole } else { :partial }
-      flows = @expected_flows(vent, chamber, game)
-      spec others = marks
+      mark = if known.vents.has(vent.name) { Mark.whole } else { :partial }
+      flows = expected_flows(known, vent, chamber, game)
+      spec others = marked
       for k, flow in flows {
         invariant every spot: Spot {
-          marks.get(spot)
+          marked.get(spot)
             == if others.get(spot) != :partial and any done in flows[..k] { done.end == spot } {
               some(mark)
             } else {
@@ -85,60 +86,66 @@ pub fn Forecast.marks(self, game: Game) -> Marks {
         }
 
         // A partial mark is her only sign that more mud may come, so no other takes its place.
-        if marks.get(flow.end) != :partial { marks[flow.end] = mark }
+        if marked.get(flow.end) != :partial { marked[flow.end] = mark }
       }
     }
   }
 
-  marks
+  marked
 }
 
-spec fn Forecast.expects_mud_at(
-  self,
+spec fn expects_mud_at(
+  known: KnownAmounts,
   spot: Spot,
   vent: Vent,
   chamber: Chamber,
   game: Game,
 ) -> Bool {
-  any flow in @expected_flows(vent, chamber, game) { flow.end == spot }
+  any flow in expected_flows(known, vent, chamber, game) { flow.end == spot }
 }
 
-spec fn Forecast.marks_partly(self, spot: Spot, vent: Vent, chamber: Chamber, game: Game) -> Bool {
-  not @measured.has(vent.name) and @expects_mud_at(spot, vent, chamber, game)
+spec fn marks_partly(
+  known: KnownAmounts,
+  spot: Spot,
+  vent: Vent,
+  chamber: Chamber,
+  game: Game,
+) -> Bool {
+  not known.vents.has(vent.name) and expects_mud_at(known, spot, vent, chamber, game)
 }
 
 // Takes one bubbling vent by itself, as if it erupted now.
-fn Forecast.expected_flows(self, vent: Vent, chamber: Chamber, game: Game) -> List<Flow> {
+fn expected_flows(known: KnownAmounts, vent: Vent, chamber: Chamber, game: Game) -> List<Flow> {
   claim if vent.spot == game.geologist or game.stones.has(vent.spot) {
     result.is_empty()
   } else if chamber.bubbling.has(vent) {
-    result.size == if @measured.has(vent.name) { chamber.plumbing.capacity } else { 1 }
+    result.size == if known.vents.has(vent.name) { chamber.plumbing.capacity } else { 1 }
   }
 
   covered = game.covered()
   if covered.has(vent.spot) { return [] }
 
   // What a chamber holds is a secret until it shows, but every eruption has a first unit.
-  units: Size = if @measured.has(vent.name) { chamber.mud } else { 1 }
+  units: Size = if known.vents.has(vent.name) { chamber.mud } else { 1 }
   var imagined = copy game.hill.ground, swallowed: Size = 0
   imagined.pour(vent.spot, units, covered, edit swallowed)
 }
 
 // If she waits and just one vent erupts, some of its mud reaches every spot that was marked for it.
-pub proof fn no_mark_is_false(forecast: Forecast, before: Game, after: Game, i: Size, vent: Vent) {
+pub proof fn no_mark_is_false(known: KnownAmounts, before: Game, after: Game, i: Size, vent: Vent) {
   require after.follows_wait(before), i < after.hill.chambers.size
   require after.hill.chambers[i].eruption?.vent == vent
   require every j in 0..after.hill.chambers.size {
     j == i or after.hill.chambers[j].eruption is none
   }
 
-  claim every expected in forecast.expected_flows(vent, before.hill.chambers[i], before) {
+  claim every expected in expected_flows(known, vent, before.hill.chambers[i], before) {
     any flow in after.hill.flows { flow.source() == vent.spot and flow.end == expected.end }
   }
 
   prove every flow in after.hill.flows { flow.source() == vent.spot }
 
-  if forecast.expected_flows(vent, before.hill.chambers[i], before) returns flows {
+  if expected_flows(known, vent, before.hill.chambers[i], before) returns flows {
     ground.pours_begin_alike(before.hill.ground, flows, after.hill.flows, before.covered())
   }
 }
@@ -146,7 +153,7 @@ pub proof fn no_mark_is_false(forecast: Forecast, before: Game, after: Game, i: 
 // If no mark is partial, and she waits and just one vent erupts, all of its mud ends on marked
 // spots.
 pub proof fn unmarked_spots_are_safe(
-  forecast: Forecast,
+  known: KnownAmounts,
   before: Game,
   after: Game,
   i: Size,
@@ -158,18 +165,18 @@ pub proof fn unmarked_spots_are_safe(
     j == i or after.hill.chambers[j].eruption is none
   }
 
-  claim if forecast.expected_flows(vent, before.hill.chambers[i], before) returns _
-      and forecast.marks(before) returns marks
-      and every spot: Spot { marks.get(spot) != :partial } {
-    every flow in after.hill.flows { marks.has(flow.end) }
+  claim if expected_flows(known, vent, before.hill.chambers[i], before) returns _
+      and marks(known, before) returns marked
+      and every spot: Spot { marked.get(spot) != :partial } {
+    every flow in after.hill.flows { marked.has(flow.end) }
   }
 
-  if forecast.expected_flows(vent, before.hill.chambers[i], before) returns flows
-      and forecast.marks(before) returns marks
-      and every spot: Spot { marks.get(spot) != :partial } {
+  if expected_flows(known, vent, before.hill.chambers[i], before) returns flows
+      and marks(known, before) returns marked
+      and every spot: Spot { marked.get(spot) != :partial } {
     prove before.hill.chambers[i].bubbling.has(vent)
-    prove not forecast.marks_partly(flows[0].end, vent, before.hill.chambers[i], before)
-    prove forecast.measured.has(vent.name)
+    prove not marks_partly(known, flows[0].end, vent, before.hill.chambers[i], before)
+    prove known.vents.has(vent.name)
     prove flows.size == after.hill.flows.size
     ground.pours_begin_alike(before.hill.ground, flows, after.hill.flows, before.covered())
   }

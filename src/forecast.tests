@@ -43,7 +43,8 @@ test "a knock tells her a vent's amount, and that outlasts a restart" {
 }
 
 test "the notebook tells her every vent's amount" {
-  expect attempt_after(strip_game("1@ 1! 1A 1B", "AB"), "d").forecast.measured == Set.of(['A', 'B'])
+  expect attempt_after(strip_game("1@ 1! 1A 1B", "AB"), "d").known_amounts.vents
+    == Set.of(['A', 'B'])
 }
 
 test "a vent that's covered has no marks, though it still bubbles" {
@@ -58,7 +59,7 @@ test "a tile that would get both marks gets the partial one, whichever chamber c
   var game = strip_game("1@ 1! 2A () 2B", each("A B", "B A"))
   game.play(:wait)
   (known, mark) = each(("", Mark.partial), ("A", :partial), ("B", :partial), ("AB", :whole))
-  expect Forecast { measured: Set.of(known.char_list()) }.marks(game).values() == [mark]
+  expect marks(KnownAmounts { vents: Set.of(known.char_list()) }, game).values() == [mark]
 }
 
 test "nothing is marked after a win, though a vent is bubbling" {

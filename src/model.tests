@@ -1,6 +1,6 @@
 // A plain model of the game, written from SPEC.md and NOTES.md. It copies a game's starting
 // position, and after that calls none of the game's code.
-import ./forecast { Forecast, Mark }
+import ./forecast { KnownAmounts, Mark }
 import ./game { Action, Game }
 import ./helpers { Place, place_of, yard_game }
 
@@ -143,12 +143,12 @@ fn Model.marks(self) -> Map<Place, Mark> {
 
 // Plays the same actions on a game and on the model, and compares them after each.
 pub fn check_against_model(take start: Game, actions: [Action]) {
-  var game = start, model = Model.of(game), forecast = Forecast.new()
+  var game = start, model = Model.of(game), known = KnownAmounts.new()
   for action in actions {
     if model.act(action) {
       model.pass_time()
       game.play(action)
-      forecast.observe(game)
+      known.observe(game)
     } else {
       expect game.play(action) fails _
     }
@@ -157,7 +157,7 @@ pub fn check_against_model(take start: Game, actions: [Action]) {
     expect seen.heights == model.heights and seen.deep_mud == model.deep_mud
     expect seen.geologist == model.geologist and seen.stones == model.stones
     expect game.turn == model.turn
-    expect Map.of_pairs(forecast.marks(game).map((spot, mark) => (place_of(spot), mark)))
+    expect Map.of_pairs(forecast.marks(known, game).map((spot, mark) => (place_of(spot), mark)))
       == model.marks()
     for i, tile in game.hill.ground.tiles {
       expect (tile.wet_turns > 0) == model.is_wet(place_of_tile(i))
