@@ -57,41 +57,26 @@ pub fn marks(known: KnownAmounts, game: Game) -> Marks {
   var marked: Marks = Map()
   if game.is_won() { return marked }
   for chamber in game.hill.chambers {
-    spec earlier = marked
-    for j, vent in chamber.bubbling {
-      invariant every spot: Spot {
-        (marked.get(spot) == :partial)
-          == (earlier.get(spot) == :partial
-            or any done in chamber.bubbling[..j] { marks_partly(known, spot, done, chamber, game) })
-      }
-
-      invariant every spot: Spot {
-        marked.has(spot)
-          == (earlier.has(spot) or any done in chamber.bubbling[..j] {
-            expects_mud_at(known, spot, done, chamber, game)
-          })
-      }
-
+    for vent in chamber.bubbling {
       mark = if known.vents.has(vent.name) { Mark.whole } else { :partial }
-      flows = expected_flows(known, vent, chamber, game)
-      spec others = marked
-      for k, flow in flows {
-        invariant every spot: Spot {
-          marked.get(spot)
-            == if others.get(spot) != :partial and any done in flows[..k] { done.end == spot } {
-              some(mark)
-            } else {
-              others.get(spot)
-            }
-        }
-
-        // A partial mark is her only sign that more mud may come, so no other takes its place.
-        if marked.get(flow.end) != :partial { marked[flow.end] = mark }
-      }
+      mark_ends(edit marked, expected_flows(known, vent, chamber, game), mark)
     }
   }
 
   marked
+}
+
+fn mark_ends(edit marked: Marks, flows: [Flow], mark: Mark) {
+  claim every spot: Spot {
+    was = (old marked).get(spot)
+    is_marked_now = was != :partial and any flow in flows { flow.end == spot }
+    marked.get(spot) == if is_marked_now { some(mark) } else { was }
+  }
+
+  for flow in flows {
+    // A partial mark is her only sign that more mud may come, so no other takes its place.
+    if marked.get(flow.end) != :partial { marked[flow.end] = mark }
+  }
 }
 
 spec fn expects_mud_at(
