@@ -116,13 +116,18 @@ fn expected_flows(known: KnownAmounts, vent: Vent, chamber: Chamber, game: Game)
   imagined.pour(vent.spot, units, covered, edit swallowed)
 }
 
+// She waits for a turn, and this vent, of chamber `i`, is the only one that erupts.
+spec fn erupts_alone_as_she_waits(before: Game, after: Game, i: Size, vent: Vent) -> Bool {
+  chambers = after.hill.chambers
+  after.follows_wait(before)
+    and i < chambers.size
+    and chambers[i].eruption?.vent == vent
+    and every j in 0..chambers.size { j == i or chambers[j].eruption is none }
+}
+
 // If she waits and just one vent erupts, some of its mud reaches every spot that was marked for it.
 pub proof fn no_mark_is_false(known: KnownAmounts, before: Game, after: Game, i: Size, vent: Vent) {
-  require after.follows_wait(before), i < after.hill.chambers.size
-  require after.hill.chambers[i].eruption?.vent == vent
-  require every j in 0..after.hill.chambers.size {
-    j == i or after.hill.chambers[j].eruption is none
-  }
+  require erupts_alone_as_she_waits(before, after, i, vent)
 
   claim every expected in expected_flows(known, vent, before.hill.chambers[i], before) {
     any flow in after.hill.flows { flow.source() == vent.spot and flow.end == expected.end }
@@ -144,11 +149,7 @@ pub proof fn unmarked_spots_are_safe(
   i: Size,
   vent: Vent,
 ) {
-  require not before.is_won(), after.follows_wait(before), i < after.hill.chambers.size
-  require after.hill.chambers[i].eruption?.vent == vent
-  require every j in 0..after.hill.chambers.size {
-    j == i or after.hill.chambers[j].eruption is none
-  }
+  require not before.is_won(), erupts_alone_as_she_waits(before, after, i, vent)
 
   claim if expected_flows(known, vent, before.hill.chambers[i], before) returns _
       and marks(known, before) returns marked
