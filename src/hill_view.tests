@@ -2,7 +2,7 @@ import server/scenarios
 import ./helpers { solutions }
 import ./player { screen_after }
 import ./screens { hill_keys, menu_entry, news, picture, remark, shows, single_spaced, status }
-import ./window { with_window }
+import ./window { down_key, right_key, up_key, with_window }
 
 // The top line of the second hill's screen, with single spaces.
 fn status_after(keys: Str) -> Text { single_spaced(status(screen_after("2{keys}"))) }
@@ -62,6 +62,14 @@ test "a wild hill's introduction warns that the mud may run out, as it does on 7
     }
 
     expect remark(window.press(" ".repeat(33))).starts_with("The hill has run out of mud.")
+  })
+}
+
+test "the steps in README.md win the first hill on par" with scenarios {
+  with_window((edit window) => {
+    _ = window.press("\r" + up_key + right_key.repeat(3) + " ".repeat(6))
+    won = window.press(right_key.repeat(4) + down_key + right_key.repeat(5) + down_key)
+    expect news(won).ends_with("That took 21 turns, right on par.")
   })
 }
 
